@@ -1,0 +1,57 @@
+const strict = Rules {
+  ignore_case: false,
+  ignore_accents: false,
+  ignore_spaces: false,
+  ignore_typography: false,
+}
+
+// The letters as text, with a bar wherever one token ends and the next begins.
+fn spelled(tokens: [Text], markup: Markup = Markup {}, rules: Rules = Rules {}) -> Text {
+  letters = letters_of(tokens, markup, rules)
+  var text = ""
+  for at, code in letters.codes {
+    if at > 0 and not letters.is_inside_token(at) { text.add("|") }
+    text.push_char(Char.of(code) else '?')
+  }
+
+  text
+}
+
+test "by default, case, accents, spaces and typography are ignored" {
+  expect spelled(["Café", "New York", "STRAẞE", "İ", "ΟΔΟΣ"]) == "cafe|newyork|strasse|i|οδοσ"
+  expect spelled(["ﬁn", "Ａ™", "don’t", "“", "co\u{ad}op\u{7}"]) == "fin|atm|don't|\"|coop"
+}
+
+test "each rule ignores only its own kind of difference" {
+  tokens: List<Text> = ["É ﬁ’!"]
+  expect spelled(tokens, rules: strict) == "E\u{301} ﬁ’!"
+  expect spelled(tokens, rules: Rules { ..strict, ignore_case: true }) == "e\u{301} fi’!"
+  expect spelled(tokens, rules: Rules { ..strict, ignore_accents: true }) == "E ﬁ’!"
+  expect spelled(tokens, rules: Rules { ..strict, ignore_spaces: true }) == "E\u{301}ﬁ’!"
+  expect spelled(tokens, rules: Rules { ..strict, ignore_typography: true }) == "E\u{301} fi'!"
+  expect spelled(tokens, rules: Rules { ..strict, ignore_punctuation: true }) == "E\u{301} ﬁ"
+}
+
+test "the ignored characters are taken as they're written" {
+  expect spelled(["a-x_b", "X", "tm™"], rules: Rules { ignored_chars: "X-™" }) == "ax_b|tm"
+}
+
+test "ignoring an accented letter leaves the plain letter alone" {
+  expect spelled(["née", "à"], rules: Rules { ..strict, ignored_chars: "é" }) == "ne|a\u{300}"
+}
+
+test "each letter knows its token, past those that have none" {
+  expect letters_of(["ab", "", " ", "ß"], Markup {}, Rules {}).tokens == [0, 0, 3, 3]
+}
+
+test "the longest mark is removed, and only once" {
+  markup = Markup { prefixes: ["#", "##", ""], suffixes: ["@@", "#"] }
+  expect spelled(["##a", "####b", "c@@@@", "d##e", "#", "##"], markup) == "a|##b|c@@|d##e"
+}
+
+test "the ready-made markups" {
+  expect spelled(["[CLS]", "play", "##ing", "###", "[cls]"], Markup.word_piece())
+    == "play|ing|#|[cls]"
+  expect spelled(["<s>", "▁a", "▁▁", "b"], Markup.sentence_piece(), strict) == " a|  |b"
+  expect spelled(["-LRB-", "``", "x-LRB-", "''"], Markup.treebank()) == "(|\"|x-lrb-|\""
+}
