@@ -6,3 +6,5 @@ pub fn Span.has(self, index: Int) -> Bool {
 
   @start <= index < @end
 }
+
+pub fn Span.size(self) -> Int { @end - @start }

@@ -1,0 +1,121 @@
+// Finds the best way to match the letters in a region, by filling in a table with a cell for each
+// pair of places.
+//
+// Matching the most letters isn't enough. That would be as happy to take "then" from "the" and the
+// end of some later word as from "then", and would scatter an excerpt over a whole document. So a
+// match has a score, which also counts how well it respects the tokens.
+
+import ./letters { Letters }
+import ./runs { Region, Run }
+
+// Each matched letter earns this much. It pays for a lone letter that starts or ends a token on
+// both sides, as w does in "won't" and "will", but not for one that two words share by chance.
+const letter_gain = 32
+
+// Each unbroken run of matched letters costs this much. It's more than a cut, so that a list that
+// stops in the middle of a word doesn't send its last piece to some later word.
+const run_cost = 9
+
+// A run costs this much more for each token that it starts or ends in the middle of.
+const cut_cost = 8
+
+// Skipping a letter costs this much while the other text is in the middle of a token, so that a
+// token isn't stretched over a long passage for the sake of a letter or two.
+const stretch_cost = 1
+
+// This is far below any real score, and leaves room to add to it or subtract from it.
+const impossible = -(1 << 60)
+
+// The best scores with which a pair of places can be reached: just after a matched letter, and
+// with no run open.
+data Scores { in_run: Int, in_gap: Int }
+
+// The last step on the best way to a cell's `in_gap` score.
+type GapStep = end_run | skip_source | skip_target
+
+// How a cell's scores were reached. `starts_run` is about the letter that led to `in_run`.
+data Steps { starts_run: Bool, gap: GapStep }
+
+// Appends the region's runs in order. It takes time and memory in proportion to the region's area.
+pub fn add_best_runs(edit runs: List<Run>, source: Letters, target: Letters, region: Region) {
+  (steps, ends_in_run) = fill_table(source, target, region)
+  width = region.target.size() + 1
+
+  // The best way is followed backward, from the region's end.
+  first_new = runs.size
+  var row = region.source.size(), column = region.target.size(), is_in_run = ends_in_run, size = 0
+  while row > 0 and column > 0 {
+    decreases 2 * (row + column) + Int(not is_in_run)
+
+    step = steps[row * width + column]
+    if is_in_run {
+      (row, column, size) = (row - 1, column - 1, size + 1)
+      if step.starts_run or row == 0 or column == 0 {
+        runs.push(Run {
+          source: region.source.start + row,
+          target: region.target.start + column,
+          size,
+        })
+
+        (is_in_run, size) = (false, 0)
+      }
+    } else {
+      match step.gap {
+        :end_run => is_in_run = true
+        :skip_source => row -= 1
+        :skip_target => column -= 1
+      }
+    }
+  }
+
+  runs[first_new..].reverse()
+}
+
+// Returns the table row by row, and whether the best way through it ends with a matched letter.
+fn fill_table(source: Letters, target: Letters, region: Region) -> (List<Steps>, Bool) {
+  width = region.target.size() + 1
+  target_cuts =
+    List.filled_by(width, column => Int(target.is_inside_token(region.target.start + column)))
+
+  var steps = List<Steps>()
+  var above = List.filled(width, Scores { in_run: impossible, in_gap: impossible })
+  var current = copy above
+  for row in 0..=region.source.size() {
+    swap(edit above, edit current)
+    at = region.source.start + row
+    source_cut = Int(source.is_inside_token(at))
+    source_cut_above = Int(source.is_inside_token(at - 1))
+    for column in 0..width {
+      var in_run = impossible, in_gap = impossible
+      var step = Steps { starts_run: false, gap: :end_run }
+      if row == 0 and column == 0 {
+        if region.follows_run { in_run = 0 } else { in_gap = 0 }
+      } else if row > 0
+          and column > 0
+          and source.codes[at - 1] == target.codes[region.target.start + column - 1] {
+        before = above[column - 1]
+        started = before.in_gap - start_cost(source_cut_above + target_cuts[column - 1])
+        step.starts_run = started > before.in_run
+        in_run = max(started, before.in_run) + letter_gain
+      }
+
+      // A skip wins a tie, so that of two equally good matches the earlier is taken.
+      in_gap = max(in_gap, in_run - cut_cost * (source_cut + target_cuts[column]))
+      skipping_source = above[column].in_gap - stretch_cost * target_cuts[column]
+      if skipping_source >= in_gap { (in_gap, step.gap) = (skipping_source, :skip_source) }
+      if column > 0 {
+        skipping_target = current[column - 1].in_gap - stretch_cost * source_cut
+        if skipping_target >= in_gap { (in_gap, step.gap) = (skipping_target, :skip_target) }
+      }
+
+      current[column] = Scores { in_run, in_gap }
+      steps.push(step)
+    }
+  }
+
+  last = current[width - 1]
+  cuts = Int(source.is_inside_token(region.source.end)) + target_cuts[width - 1]
+  (steps, region.precedes_run and last.in_run > last.in_gap - start_cost(cuts))
+}
+
+fn start_cost(cuts: Int) -> Int { run_cost + cut_cost * cuts }
