@@ -2,8 +2,62 @@
 
 pub module
 
-import ./core/groups
+import ./core/groups { are_in_order, is_smallest, keep_links_whole, left_over, smallest_groups }
+import ./core/pairing { Pairing, pair_tokens }
+import ./core/rules
 import ./core/span
 
+// The tokens from `start` up to but not including `end`, counted from 0.
 pub type Span = span.Span
+
+// A `source` span and the `target` span that stands for the same text.
 pub type Group = groups.Group
+
+// What to ignore in both lists, and each list's Markup.
+pub type Rules = rules.Rules
+
+// What one tokenizer adds to the text, such as prefix marks and special tokens.
+pub type Markup = rules.Markup
+
+pub type Alignment {
+  pairing: Pairing,
+  // These three are in the order of the text.
+  pub readonly groups: List<Group>,
+  pub readonly unmatched_source: List<Size>,
+  pub readonly unmatched_target: List<Size>,
+}
+  claim are_in_order(@groups, @pairing.links.source_size, @pairing.links.target_size)
+  claim keep_links_whole(@groups, @pairing.links.all)
+  claim every group in @groups { is_smallest(group, @pairing.links.all) }
+  claim every token in 0..@pairing.links.source_size {
+    @unmatched_source.has(token) == not @groups.any(group => group.source.has(token))
+  }
+  claim every token in 0..@pairing.links.target_size {
+    @unmatched_target.has(token) == not @groups.any(group => group.target.has(token))
+  }
+
+// Any two lists can be aligned. What they don't have in common is left unmatched.
+pub fn align(source: [Text], target: [Text], ignoring: Rules = Rules {}) -> Alignment {
+  claim result.source_size() == source.size and result.target_size() == target.size
+
+  grouped(pair_tokens(source, target, ignoring))
+}
+
+fn grouped(take paired: Pairing) -> Alignment {
+  claim identical(result.pairing, old paired)
+
+  found = smallest_groups(paired.links)
+  unmatched_source = left_over(found.map(group => group.source), paired.links.source_size)
+  unmatched_target = left_over(found.map(group => group.target), paired.links.target_size)
+  Alignment { pairing: paired, groups: found, unmatched_source, unmatched_target }
+}
+
+// The number of tokens in each list.
+pub fn Alignment.source_size(self) -> Size { @pairing.links.source_size }
+
+pub fn Alignment.target_size(self) -> Size { @pairing.links.target_size }
+
+// Whether the two lists spell the same text, apart from what the rules ignore.
+pub fn Alignment.is_same_text(self) -> Bool {
+  not @pairing.is_source_altered.has(true) and not @pairing.is_target_altered.has(true)
+}

@@ -1,0 +1,86 @@
+import tokalign { Markup, Rules, align }
+import ./helpers { Piece, Shared, aligned, bert, cut_up, described, joined, two_cuts }
+
+test "a contraction lines up with its three lowercase pieces" {
+  expect described("I Don't know", "[CLS] i don ##' ##t know [SEP]", bert())
+    == "I=i Don't=don+##'+##t know=know >[CLS] >[SEP]"
+}
+
+test "a group grows only until both lists have an edge" {
+  expect described("I do n't", "I don ' t") == "I=I do+n't=don+'+t"
+  expect described("北京 大学 生", "北京 大 学生") == "北京=北京 大学+生=大+学生"
+}
+
+test "respelled words still find each other" {
+  expect described("the colour grey", "the color gray") == "the=the colour=color grey=gray"
+  expect described("I won't go", "I will not go") == "I=I won't=will+not go=go"
+  expect described("( a )", "-LRB- a -RRB-", Rules { target: Markup.treebank() })
+    == "(=-LRB- a=a )=-RRB-"
+}
+
+test "a word that one list lacks is unmatched, and spoils no other group" {
+  expect described("the then end", "then end") == "then=then end=end <the"
+  expect described("my dog ran", "my cat ran") == "my=my ran=ran <dog >cat"
+  expect described("one two three", "three one two") == "one=one two=two <three >three"
+}
+
+test "a list that was cut short doesn't reach for the other's end" {
+  expect described("to able people a .", "to a") == "to=to able=a <people <a <."
+  expect described("go . stop .", "go .") == "go=go .=. <stop <."
+}
+
+test "one list's markup is plain text in the other" {
+  expect described("## Title", "# # title", bert()) == "##=#+# Title=title"
+}
+
+test "an ignored token is unmatched, unless it's in the middle of a group" {
+  expect described("well-known !", "well - known !", Rules { ignore_punctuation: true })
+    == "well-known=well+-+known <! >!"
+}
+
+test "empty lists and empty tokens" {
+  expect described("", "") == "" and described("a", "") == "<a" and described("", "a") == ">a"
+  expect align(["", "a"], ["a", " "]).unmatched_source == [0]
+  expect align(["", "a"], ["a", " "]).unmatched_target == [1]
+}
+
+test "only differences that aren't ignored make the texts differ" {
+  expect aligned("Café au", "[CLS] cafe ##au", bert()).is_same_text()
+  expect not aligned("Café", "cafe", Rules { ignore_accents: false }).is_same_text()
+  expect not aligned("a", "a b").is_same_text() and not aligned("a b", "a").is_same_text()
+}
+
+test "two cuts of one text have a group for each edge that they share" (text: List<Shared>) {
+  (source, target) = two_cuts(text)
+  alignment = align(source, target)
+  shared_edges =
+    text.last_items(max(text.size - 1, 0)).count(at => at.cuts_source and at.cuts_target)
+  expect alignment.groups.size == if text.is_empty() { 0 } else { shared_edges + 1 }
+  expect alignment.groups.all(group => joined(source, group.source) == joined(target, group.target))
+  expect alignment.unmatched_source == [] and alignment.unmatched_target == []
+  expect alignment.is_same_text()
+}
+
+test "each token of any two lists is accounted for once" (first: List<Piece>, second: List<Piece>) {
+  (source, target) = (cut_up(first), cut_up(second))
+  alignment = align(source, target)
+  for token in 0..source.size {
+    expect alignment.groups.count(group => group.source.has(token))
+        + alignment.unmatched_source.count(other => other == token)
+      == 1
+  }
+
+  for token in 0..target.size {
+    expect alignment.groups.count(group => group.target.has(token))
+        + alignment.unmatched_target.count(other => other == token)
+      == 1
+  }
+
+  expect alignment.is_same_text() == (source.join("") == target.join(""))
+}
+
+test "any list is the same text as itself, by any rules" (list: List<Text>, rules: Rules) {
+  alignment = align(list, list, Rules { ..rules, target: rules.source })
+  expect alignment.is_same_text()
+  expect alignment.groups.all(group => group.source == group.target and group.source.size() == 1)
+}

@@ -1,0 +1,52 @@
+import tokalign { Alignment, Markup, Rules, Span, align }
+
+pub fn tokens(words: Str) -> List<Text> { words.words().map(word => copy word) }
+
+pub fn bert() -> Rules { Rules { target: Markup.word_piece() } }
+
+pub fn aligned(source: Str, target: Str, rules: Rules = Rules {}) -> Alignment {
+  align(tokens(source), tokens(target), rules)
+}
+
+// The groups as in "do+n't=don't", followed by each list's unmatched tokens if there are any.
+pub fn described(source: Str, target: Str, rules: Rules = Rules {}) -> Text {
+  (left, right) = (tokens(source), tokens(target))
+  alignment = align(left, right, rules)
+  var parts = alignment.groups.map(
+    group => "{joined(left, group.source, "+")}={joined(right, group.target, "+")}"
+  )
+  for token in alignment.unmatched_source { parts.push("<{left[token]}") }
+  for token in alignment.unmatched_target { parts.push(">{right[token]}") }
+  parts.join(" ")
+}
+
+pub fn joined(list: [Text], span: Span, separator: Str = "") -> Text {
+  list[span.start..span.end].join(separator)
+}
+
+// Generated token lists use few letters, so that they often overlap.
+pub type Piece = a | b | c | cut
+
+pub fn cut_up(pieces: [Piece]) -> List<Text> {
+  var list: List<Text> = [""]
+  for piece in pieces {
+    if piece == :cut { list.push("") } else { list[list.size - 1].add(piece.name) }
+  }
+
+  list
+}
+
+// A letter of one text, and whether each of two tokenizers starts a token at it.
+pub data Shared { letter: Piece, cuts_source: Bool, cuts_target: Bool }
+
+pub fn two_cuts(text: [Shared]) -> (List<Text>, List<Text>) {
+  var source = List<Text>(), target = List<Text>()
+  for at, place in text {
+    if at == 0 or place.cuts_source { source.push("") }
+    if at == 0 or place.cuts_target { target.push("") }
+    source[source.size - 1].add(place.letter.name[..1])
+    target[target.size - 1].add(place.letter.name[..1])
+  }
+
+  (source, target)
+}
