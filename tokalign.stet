@@ -3,9 +3,12 @@
 pub module
 
 import ./core/groups { are_in_order, is_smallest, keep_links_whole, left_over, smallest_groups }
+import ./core/links { Link }
 import ./core/pairing { Pairing, pair_tokens }
 import ./core/rules
 import ./core/span
+
+part spans
 
 // The tokens from `start` up to but not including `end`, counted from 0.
 pub type Span = span.Span

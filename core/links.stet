@@ -1,6 +1,8 @@
 // Records which source tokens share text with which target tokens. Groups, spans and labels are
 // all worked out from this.
 
+import ./span { Span }
+
 pub data Link { source: Size, target: Size }
 
 pub type Links {
@@ -53,4 +55,47 @@ pub fn Links.add(edit self, source: Size, target: Size) {
   } else {
     @all.push(Link { source, target })
   }
+}
+
+// The next three deal in spans of `all`, which they find by binary search.
+
+// The links of these source tokens.
+pub fn Links.of_sources(self, sources: Span) -> Span {
+  require sources.start <= sources.end
+  claim 0 <= result.start <= result.end <= @all.size
+  claim every at, link in @all { result.has(at) == sources.has(link.source) }
+
+  Span {
+    start: @all.partition_point(link => link.source < sources.start),
+    end: @all.partition_point(link => link.source < sources.end),
+  }
+}
+
+// Those of the `chosen` links whose target has no link outside them.
+pub fn Links.without_shared_targets(self, chosen: Span) -> Span {
+  require 0 <= chosen.start < chosen.end <= @all.size
+  claim chosen.start <= result.start <= result.end <= chosen.end
+  claim every at in chosen.start..chosen.end {
+    result.has(at)
+      == ((chosen.start == 0 or @all[chosen.start - 1].target != @all[at].target)
+        and (chosen.end == @all.size or @all[chosen.end].target != @all[at].target))
+  }
+
+  var start = chosen.start, end = chosen.end
+  if @all.get(chosen.start - 1) is some(before) {
+    start = min(@all.partition_point(link => link.target <= before.target), chosen.end)
+  }
+
+  if @all.get(chosen.end) is some(after) {
+    end = max(@all.partition_point(link => link.target < after.target), start)
+  }
+
+  Span { start, end }
+}
+
+// The target tokens from the first of the `chosen` links to the last.
+pub fn Links.targets(self, chosen: Span) -> Span {
+  require 0 <= chosen.start < chosen.end <= @all.size
+
+  Span { start: @all[chosen.start].target, end: @all[chosen.end - 1].target + 1 }
 }

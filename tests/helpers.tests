@@ -2,6 +2,8 @@ import tokalign { Alignment, Markup, Rules, Span, align }
 
 pub fn tokens(words: Str) -> List<Text> { words.words().map(word => copy word) }
 
+pub fn span(start: Int, end: Int) -> Span { Span { start, end } }
+
 pub fn bert() -> Rules { Rules { target: Markup.word_piece() } }
 
 pub fn aligned(source: Str, target: Str, rules: Rules = Rules {}) -> Alignment {

@@ -1,0 +1,122 @@
+// Moves a span of source tokens to the target.
+
+part of tokalign
+
+// What to do when a span's edge falls inside a target token: take that token in, leave it out, or
+// not move the span.
+pub type OnCut = widen | narrow | refuse
+
+// Every case but the first is inexact.
+pub type MovedSpan =
+  // It has the same text, apart from what the rules ignore.
+  | exact(Span)
+  // No token was cut, but the text is spelled differently, or one list lacks a part of it.
+  | altered(Span)
+  // In these four, an edge fell inside a token. `vanished` means that narrowing left nothing.
+  | widened(Span)
+  | narrowed(Span)
+  | vanished
+  | refused
+  // None of the span's tokens is in a group.
+  | unmatched
+
+// Where the span went, however well it fits.
+pub fn MovedSpan.span(self) -> Span? {
+  match self {
+    :exact(moved) | :altered(moved) | :widened(moved) | :narrowed(moved) => moved
+    :vanished | :refused | :unmatched => none
+  }
+}
+
+// A span is backward, or goes outside the source's `size` tokens.
+pub data BadSpan { span: Span, size: Size }
+
+BadSpan is Shown {
+  fn text(self) -> Text { "{@span.start}..{@span.end} isn't a span of {@size} tokens" }
+}
+
+pub fn Alignment.move_span(self, from: Span, on_cut: OnCut) -> MovedSpan fails BadSpan {
+  spec links = @pairing.links.all
+
+  claim succeeds == (0 <= from.start <= from.end <= @source_size())
+  claim if succeeds {
+    (result is :unmatched) == not links.any(link => from.has(link.source))
+  }
+
+  // The caller's choice is followed exactly when a token is cut.
+  claim if succeeds {
+    (result is :widened(_)) == (on_cut == :widen and cuts_a_token(links, from))
+      and (result is :narrowed(_) | :vanished) == (on_cut == :narrow and cuts_a_token(links, from))
+      and (result is :refused) == (on_cut == :refuse and cuts_a_token(links, from))
+  }
+
+  claim if succeeds and result is :exact(to) | :altered(to) | :widened(to) {
+    loses_nothing(links, from, to) and has_tight_edges(links, from, to)
+  }
+
+  claim if succeeds and result is :exact(to) | :altered(to) | :narrowed(to) {
+    adds_nothing(links, from, to) and has_tight_edges(links, from, to)
+  }
+
+  // Narrowing drops only the tokens that are cut.
+  claim if succeeds and result is :narrowed(_) | :vanished {
+    every link in links {
+      not from.has(link.source)
+        or is_cut(links, from, link.target)
+        or (result is :narrowed(to) and to.has(link.target))
+    }
+  }
+
+  claim if succeeds and result is :exact(to) | :altered(to) {
+    (result is :altered(_)) == @is_altered(from, to)
+  }
+
+  if not 0 <= from.start <= from.end <= @source_size() {
+    fail BadSpan { span: from, size: @source_size() }
+  }
+
+  own = @pairing.links.of_sources(from)
+  if own.size() == 0 { return :unmatched }
+  unshared = @pairing.links.without_shared_targets(own)
+  if unshared == own {
+    to = @pairing.links.targets(own)
+    return if @is_altered(from, to) { :altered(to) } else { :exact(to) }
+  }
+
+  match on_cut {
+    :widen => :widened(@pairing.links.targets(own))
+    :narrow if unshared.size() > 0 => :narrowed(@pairing.links.targets(unshared))
+    :narrow => :vanished
+    :refuse => :refused
+  }
+}
+
+fn Alignment.is_altered(self, from: Span, to: Span) -> Bool {
+  @pairing.is_source_altered[from.start..from.end].has(true)
+    or @pairing.is_target_altered[to.start..to.end].has(true)
+}
+
+// The target token has text from both inside and outside the span.
+spec fn is_cut(links: [Link], from: Span, target: Int) -> Bool {
+  (any inside in links { inside.target == target and from.has(inside.source) })
+    and any outside in links { outside.target == target and not from.has(outside.source) }
+}
+
+spec fn cuts_a_token(links: [Link], from: Span) -> Bool {
+  any link in links { is_cut(links, from, link.target) }
+}
+
+spec fn loses_nothing(links: [Link], from: Span, to: Span) -> Bool {
+  every link in links { not from.has(link.source) or to.has(link.target) }
+}
+
+spec fn adds_nothing(links: [Link], from: Span, to: Span) -> Bool {
+  every link in links { not to.has(link.target) or from.has(link.source) }
+}
+
+// The first and last tokens of `to` both have text from the span.
+spec fn has_tight_edges(links: [Link], from: Span, to: Span) -> Bool {
+  to.start < to.end
+    and (any link in links { from.has(link.source) and link.target == to.start })
+    and any link in links { from.has(link.source) and link.target == to.end - 1 }
+}
