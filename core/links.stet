@@ -57,7 +57,7 @@ pub fn Links.add(edit self, source: Size, target: Size) {
   }
 }
 
-// The next three deal in spans of `all`, which they find by binary search.
+// The rest deal in spans of `all`, which they find by binary search.
 
 // The links of these source tokens.
 pub fn Links.of_sources(self, sources: Span) -> Span {
@@ -98,4 +98,15 @@ pub fn Links.targets(self, chosen: Span) -> Span {
   require 0 <= chosen.start < chosen.end <= @all.size
 
   Span { start: @all[chosen.start].target, end: @all[chosen.end - 1].target + 1 }
+}
+
+// The links of one target token.
+pub fn Links.of_target(self, target: Size) -> Span {
+  claim 0 <= result.start <= result.end <= @all.size
+  claim every at, link in @all { result.has(at) == (link.target == target) }
+
+  Span {
+    start: @all.partition_point(link => link.target < target),
+    end: @all.partition_point(link => link.target <= target),
+  }
 }

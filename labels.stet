@@ -1,0 +1,108 @@
+// Moves a label for each source token to the target's tokens.
+
+part of tokalign
+
+// What one target token got from the source tokens that it shares text with.
+pub type MovedLabel<L> =
+  // They all have this label.
+  | exact(L)
+  // They all have this label, but one of them or the target token has text that the other list
+  // lacks.
+  | altered(L)
+  // They disagree. Here is the label of each, in order.
+  | conflict(List<L>)
+  // There are none.
+  | unmatched
+
+// The token's label, if there's just one that it could have.
+pub fn MovedLabel.label<L: Copy>(self) -> L? {
+  match self {
+    :exact(label) | :altered(label) => label
+    :conflict(_) | :unmatched => none
+  }
+}
+
+pub data MovedLabels<L> {
+  // One for each target token.
+  labels: List<MovedLabel<L>>,
+  // The source tokens whose labels reached no target token.
+  lost: List<Size>,
+}
+
+// The target tokens whose labels aren't exact.
+pub fn MovedLabels.misfits(self) -> List<Size> {
+  var tokens = List<Size>()
+  for token, label in @labels {
+    if label is not :exact(_) { tokens.push(token) }
+  }
+
+  tokens
+}
+
+// There wasn't one label for each source token.
+pub data WrongCount { labels: Size, tokens: Size }
+
+WrongCount is Shown {
+  fn text(self) -> Text {
+    "the number of labels is {@labels}, but the number of tokens is {@tokens}"
+  }
+}
+
+// A token that the target cuts in pieces gives its label to each of them.
+pub fn Alignment.move_labels<L: Copy + Equal>(self, labels: [L]) -> MovedLabels<L>
+    fails WrongCount {
+  claim succeeds == (labels.size == @source_size())
+  claim if succeeds {
+    result.labels.size == @target_size() and result.lost == @unmatched_source
+  }
+
+  claim if succeeds {
+    every token, moved in result.labels { is_faithful(moved, token, @pairing.links.all, labels) }
+  }
+
+  if labels.size != @source_size() {
+    fail WrongCount { labels: labels.size, tokens: @source_size() }
+  }
+
+  var moved = List<MovedLabel<L>>()
+  for token in 0..@target_size() { moved.push(@label_for(token, labels)) }
+  MovedLabels { labels: moved, lost: @unmatched_source }
+}
+
+fn Alignment.label_for<L: Copy + Equal>(self, token: Size, labels: [L]) -> MovedLabel<L> {
+  require token < @target_size(), labels.size == @source_size()
+  claim is_faithful(result, token, @pairing.links.all, labels)
+
+  own = @pairing.links.of_target(token)
+  if own.size() == 0 { return :unmatched }
+  links = @pairing.links.all[own.start..own.end]
+  label = labels[links[0].source]
+  if links.any(link => labels[link.source] != label) {
+    return :conflict(links.map(link => labels[link.source]))
+  }
+
+  is_altered =
+    @pairing.is_target_altered[token] or links.any(link => @pairing.is_source_altered[link.source])
+  if is_altered { :altered(label) } else { :exact(label) }
+}
+
+// The token has every label of the source tokens that it's linked to, and no other.
+spec fn is_faithful<L: Copy + Equal>(
+  moved: MovedLabel<L>,
+  token: Int,
+  links: [Link],
+  labels: [L],
+) -> Bool {
+  match moved {
+    :exact(label) | :altered(label) => links.any(link => link.target == token)
+      and every link in links { link.target != token or labels.get(link.source) == label }
+    :conflict(all) => (any label in all { label != all[0] })
+      and (every link in links {
+        link.target != token or any label in all { labels.get(link.source) == label }
+      })
+      and every label in all {
+        any link in links { link.target == token and labels.get(link.source) == label }
+      }
+    :unmatched => not links.any(link => link.target == token)
+  }
+}
