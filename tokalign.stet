@@ -8,7 +8,7 @@ import ./core/pairing { Pairing, pair_tokens }
 import ./core/rules
 import ./core/span
 
-part spans, labels
+part spans, labels, tags
 
 // The tokens from `start` up to but not including `end`, counted from 0.
 pub type Span = span.Span
