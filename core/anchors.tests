@@ -1,0 +1,43 @@
+fn codes(text: Str) -> List<u32> { text.bytes.map(byte => u32(byte)) }
+
+fn triples(runs: [Run]) -> List<(Int, Int, Int)> {
+  runs.map(run => (run.source, run.target, run.size))
+}
+
+fn unique(source: Str, target: Str) -> List<(Int, Int, Int)> {
+  triples(unique_anchors(codes(source), codes(target), 3))
+}
+
+test unique {
+  "ab", "ab"               => []
+  "abc-abcde", "abcde"     => [(4, 0, 5)]
+  "abcabc", "abc"          => []
+  "abc", "abcabc"          => []
+  "xyz-abcde", "abcde+xyz" => [(4, 0, 5)]
+  "abc-def", "abcdef"      => [(0, 0, 3), (4, 3, 3)]
+}
+
+fn nearest(source: Str, target: Str) -> List<(Int, Int, Int)> {
+  triples(nearest_anchors(codes(source), codes(target), 3))
+}
+
+test nearest {
+  "abc", "xyz"           => []
+  "abcabc", "abc"        => [(0, 0, 3)]
+  "aaa-aaaa", "aaa+aaaa" => [(0, 0, 3), (4, 4, 4)]
+  "abc--abc", "abcabc"   => [(0, 0, 3), (5, 3, 3)]
+  "abcabc", "abc--abc"   => [(0, 0, 3), (3, 5, 3)]
+}
+
+test "anchors are equal letters, in order" (first: List<Bool>, second: List<Bool>) {
+  (source, target) = (first.map(bit => u32(Int(bit))), second.map(bit => u32(Int(bit))))
+  gram = each(1, 3, 5)
+  for runs in [unique_anchors(source, target, gram), nearest_anchors(source, target, gram)] {
+    var i = 0, j = 0
+    for run in runs {
+      expect i <= run.source and j <= run.target and run.size >= gram
+      expect source[run.source..][..run.size] == target[run.target..][..run.size]
+      (i, j) = (run.source + run.size, run.target + run.size)
+    }
+  }
+}
