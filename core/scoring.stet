@@ -10,14 +10,16 @@ import ./runs { Region, Run }
 
 // Each matched letter earns this much. It pays for a lone letter that starts or ends a token on
 // both sides, as w does in "won't" and "will", but not for one that two words share by chance.
-const letter_gain = 32
+const letter_gain = 26
 
 // Each unbroken run of matched letters costs this much. It's more than a cut, so that a list that
 // stops in the middle of a word doesn't send its last piece to some later word.
 const run_cost = 9
 
-// A run costs this much more for each token that it starts or ends in the middle of.
-const cut_cost = 8
+// What it costs to start or end a run, by how many of the two texts are in the middle of a token
+// there. Two cost little more than one, since that's how a respelled word looks: "gray" should
+// take the y of "grey", and not an "a" that comes after it.
+const cut_costs = [0, 8, 10]
 
 // Skipping a letter costs this much while the other text is in the middle of a token, so that a
 // token isn't stretched over a long passage for the sake of a letter or two.
@@ -100,7 +102,7 @@ fn fill_table(source: Letters, target: Letters, region: Region) -> (List<Steps>,
       }
 
       // A skip wins a tie, so that of two equally good matches the earlier is taken.
-      in_gap = max(in_gap, in_run - cut_cost * (source_cut + target_cuts[column]))
+      in_gap = max(in_gap, in_run - cut_costs[source_cut + target_cuts[column]])
       skipping_source = above[column].in_gap - stretch_cost * target_cuts[column]
       if skipping_source >= in_gap { (in_gap, step.gap) = (skipping_source, :skip_source) }
       if column > 0 {
@@ -118,4 +120,4 @@ fn fill_table(source: Letters, target: Letters, region: Region) -> (List<Steps>,
   (steps, region.precedes_run and last.in_run > last.in_gap - start_cost(cuts))
 }
 
-fn start_cost(cuts: Int) -> Int { run_cost + cut_cost * cuts }
+fn start_cost(cuts: Int) -> Int { run_cost + cut_costs[cuts] }

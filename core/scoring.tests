@@ -26,6 +26,7 @@ test matched {
   "do not", "don ot"     => [(0, 0, 5)]
   "colour", "color"      => [(0, 0, 4), (5, 4, 1)]
   "won't", "will not"    => [(0, 0, 1), (4, 6, 1)]
+  "grey a grey", "gray"  => [(0, 0, 2), (3, 3, 1)]
   "dog", "on"            => []
   "the then", "then"     => [(3, 0, 4)]
   "a cat a dog", "a dog" => [(4, 0, 4)]
@@ -52,11 +53,18 @@ fn best_score(source: Letters, target: Letters, from_source: Int, from_target: I
 }
 
 fn run_score(source: Letters, target: Letters, run: Run) -> Int {
-  cuts = [0, run.size].sum(
-    offset => Int(source.is_inside_token(run.source + offset))
-      + Int(target.is_inside_token(run.target + offset))
-  )
-  32 * run.size - 9 - 8 * cuts
+  edges = [0, run.size].sum(offset => {
+    match (
+      source.is_inside_token(run.source + offset),
+      target.is_inside_token(run.target + offset),
+    ) {
+      (true, true) => 10
+      (false, false) => 0
+      else => 8
+    }
+  })
+
+  26 * run.size - 9 - edges
 }
 
 // The score of the cheapest way to skip from one pair of places to another.
