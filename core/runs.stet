@@ -13,3 +13,22 @@ pub data Region {
   follows_run: Bool = false,
   precedes_run: Bool = false,
 }
+
+// The parts of a region on each side of a run that lies within it.
+pub fn Region.before(self, run: Run) -> Region {
+  Region {
+    source: Span { start: @source.start, end: run.source },
+    target: Span { start: @target.start, end: run.target },
+    follows_run: @follows_run,
+    precedes_run: true,
+  }
+}
+
+pub fn Region.after(self, run: Run) -> Region {
+  Region {
+    source: Span { start: run.source + run.size, end: @source.end },
+    target: Span { start: run.target + run.size, end: @target.end },
+    follows_run: true,
+    precedes_run: @precedes_run,
+  }
+}
