@@ -2,6 +2,7 @@
 
 pub module
 
+import ./core/encodings
 import ./core/groups { are_in_order, is_smallest, keep_links_whole, left_over, smallest_groups }
 import ./core/links { Link }
 import ./core/pairing { Pairing, pair_tokens }
@@ -21,6 +22,9 @@ pub type Rules = rules.Rules
 
 // What one tokenizer adds to the text, such as prefix marks and special tokens.
 pub type Markup = rules.Markup
+
+// Whether a tokenizer's tokens are text or bytes: plain, byte_fallback or byte_level.
+pub type Encoding = encodings.Encoding
 
 pub type Alignment {
   pairing: Pairing,

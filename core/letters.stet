@@ -3,15 +3,39 @@
 
 import unicode
 import ./rules { Markup, Rules }
+import ./span { Span }
 
-pub data Letters { codes: List<u32> = [], tokens: List<Size> = [] }
+// A letter's owners are one token, unless a tokenizer that works on bytes has cut its character.
+pub data Letters { codes: List<u32> = [], owners: List<Span> = [] }
+
+// A letter's code is its code point. A byte that's no part of a character has this added to it.
+const first_stray_byte: u32 = 0x11_0000
 
 pub fn letters_of(tokens: [Text], markup: Markup, rules: Rules) -> Letters {
-  var letters = Letters {}
-  for index, token in tokens {
-    for char in normalized(without_markup(token, markup), rules).chars {
-      letters.codes.push(u32(Int(char)))
-      letters.tokens.push(index)
+  var bytes = List<u8>(), ends = List<Size>()
+  for token in tokens {
+    add_token_bytes(edit bytes, token, markup)
+    ends.push(bytes.size)
+  }
+
+  var letters = Letters {}, at = 0
+  for token, end in ends {
+    own = Span { start: token, end: token + 1 }
+    while at < end {
+      decreases bytes.size - at
+
+      whole = whole_chars(bytes[at..end])
+      if not whole.is_empty() {
+        letters.add_text(normalized(whole, rules), own)
+        at += whole.size
+      } else if bytes.decode_char(at) is some((char, size)) {
+        last = ends.partition_point(other => other < at + size)
+        letters.add_text(normalized("{char}", rules), Span { start: token, end: last + 1 })
+        at += size
+      } else {
+        letters.add(first_stray_byte + u32(bytes[at]), own)
+        at += 1
+      }
     }
   }
 
@@ -20,16 +44,39 @@ pub fn letters_of(tokens: [Text], markup: Markup, rules: Rules) -> Letters {
 
 // Whether the place just before the letter at `at` is in the middle of a token.
 pub fn Letters.is_inside_token(self, at: Int) -> Bool {
-  0 < at < @tokens.size and @tokens[at - 1] == @tokens[at]
+  0 < at < @owners.size and @owners[at - 1].end > @owners[at].start
 }
 
-fn without_markup(token: Str, markup: Markup) -> Text {
-  if markup.special_tokens.any(special => special == token) { return "" }
-  if markup.spellings.get(token) is some(spelling) { return spelling }
+fn Letters.add(edit self, code: u32, owners: Span) {
+  @codes.push(code)
+  @owners.push(owners)
+}
+
+// If a cut character becomes several letters, as a Korean syllable does, the later ones go to the
+// last owner alone. That keeps the letters in the order of their tokens.
+fn Letters.add_text(edit self, text: Str, owners: Span) {
+  var start = owners.start
+  for char in text.chars {
+    @add(u32(Int(char)), Span { start, end: owners.end })
+    start = owners.end - 1
+  }
+}
+
+// Returns the longest start of `bytes` that's text.
+fn whole_chars(bytes: [u8]) -> Str {
+  var end = 0
+  while bytes.decode_char(end) is some((_, size)) { end += size }
+  bytes[..end].utf8() else panic("whole characters are text")
+}
+
+fn add_token_bytes(edit bytes: List<u8>, token: Str, markup: Markup) {
+  if markup.special_tokens.any(special => special == token) { return }
+  if markup.spellings.get(token) is some(spelling) { return bytes.extend(spelling) }
 
   rest = token[longest(markup.prefixes, mark => token.starts_with(mark))..]
   core = rest[..rest.size - longest(markup.suffixes, mark => rest.ends_with(mark))]
-  if markup.space_mark is some(mark) { core.replace("{mark}", " ") } else { core }
+  spaced: Text = if markup.space_mark is some(mark) { core.replace("{mark}", " ") } else { core }
+  markup.encoding.add_bytes(edit bytes, spaced)
 }
 
 // Returns the size of the longest mark that fits, or 0 if none does.

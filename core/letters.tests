@@ -41,7 +41,8 @@ test "ignoring an accented letter leaves the plain letter alone" {
 }
 
 test "each letter knows its token, past those that have none" {
-  expect letters_of(["ab", "", " ", "ß"], Markup {}, Rules {}).tokens == [0, 0, 3, 3]
+  expect letters_of(["ab", "", " ", "ß"], Markup {}, Rules {}).owners.map(span => span.start)
+    == [0, 0, 3, 3]
 }
 
 test "the longest mark is removed, and only once" {

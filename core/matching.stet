@@ -39,6 +39,7 @@ pub fn matching_runs(source: Letters, target: Letters) -> List<Run> {
   runs
 }
 
+// allow(deep-input): it goes one level deeper for each of the five searches.
 fn add_runs(
   edit runs: List<Run>,
   source: Letters,

@@ -4,6 +4,7 @@ import ./letters { Letters, letters_of }
 import ./links { Links }
 import ./matching { matching_runs }
 import ./rules { Rules }
+import ./span { Span }
 
 // A token is altered if it has a letter that the other list lacks.
 pub data Pairing { links: Links, is_source_altered: List<Bool>, is_target_altered: List<Bool> }
@@ -21,9 +22,10 @@ pub fn pair_tokens(source: [Text], target: [Text], rules: Rules) -> Pairing {
     is_source_matched[run.source..][..run.size].fill(true)
     is_target_matched[run.target..][..run.size].fill(true)
     for offset in 0..run.size {
-      links.add(
-        source_letters.tokens[run.source + offset],
-        target_letters.tokens[run.target + offset],
+      link_all(
+        edit links,
+        source_letters.owners[run.source + offset],
+        target_letters.owners[run.target + offset],
       )
     }
   }
@@ -35,10 +37,17 @@ pub fn pair_tokens(source: [Text], target: [Text], rules: Rules) -> Pairing {
   }
 }
 
+// Ties all of these tokens into one group.
+fn link_all(edit links: Links, source: Span, target: Span) {
+  links.add(source.start, target.start)
+  links.add(source.end - 1, target.start)
+  links.add(source.end - 1, target.end - 1)
+}
+
 fn altered_tokens(letters: Letters, is_matched: [Bool], token_count: Size) -> List<Bool> {
   var is_altered = List.filled(token_count, false)
-  for at, token in letters.tokens {
-    if not is_matched[at] { is_altered[token] = true }
+  for at, owners in letters.owners {
+    if not is_matched[at] { is_altered[owners.start..owners.end].fill(true) }
   }
 
   is_altered

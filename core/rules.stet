@@ -1,5 +1,7 @@
 // What the caller can say about the differences between two token lists.
 
+import ./encodings { Encoding }
+
 // The first fields apply to both lists alike. The last two describe each list's own markup.
 pub data Rules {
   ignore_case: Bool = true,
@@ -27,6 +29,7 @@ pub data Markup {
   special_tokens: List<Text> = [],
   // Whole tokens that stand for other text, such as -LRB- for an opening parenthesis.
   spellings: Map<Text, Text> = Map(),
+  encoding: Encoding = :plain,
 }
 
 // BERT and its relatives.
@@ -36,7 +39,12 @@ pub fn Markup.word_piece() -> Markup {
 
 // T5, XLM-R, Llama 2 and others that use SentencePiece.
 pub fn Markup.sentence_piece() -> Markup {
-  Markup { space_mark: '▁', special_tokens: ["<s>", "</s>", "<pad>"] }
+  Markup { space_mark: '▁', special_tokens: ["<s>", "</s>", "<pad>"], encoding: :byte_fallback }
+}
+
+// GPT-2, RoBERTa and others that use byte-level BPE.
+pub fn Markup.byte_level() -> Markup {
+  Markup { special_tokens: ["<|endoftext|>", "<s>", "</s>", "<pad>"], encoding: :byte_level }
 }
 
 // The Penn Treebank, and tools that follow it.

@@ -82,5 +82,10 @@ test "each token of any two lists is accounted for once" (first: List<Piece>, se
 test "any list is the same text as itself, by any rules" (list: List<Text>, rules: Rules) {
   alignment = align(list, list, Rules { ..rules, target: rules.source })
   expect alignment.is_same_text()
-  expect alignment.groups.all(group => group.source == group.target and group.source.size() == 1)
+  expect alignment.groups.all(group => group.source == group.target)
+
+  // Only tokens that are bytes can share a character.
+  if rules.source.encoding == :plain {
+    expect alignment.groups.all(group => group.source.size() == 1)
+  }
 }

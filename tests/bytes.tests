@@ -1,0 +1,73 @@
+import tokalign { Markup, Rules, align }
+import ./helpers { aligned, described, span }
+
+fn gpt2() -> Rules { Rules { target: Markup.byte_level(), ignore_accents: false } }
+
+fn llama() -> Rules { Rules { target: Markup.sentence_piece() } }
+
+test "byte-level tokens are read as the text that they encode" {
+  expect described("a café", "a Ġcaf Ã© Ċ <|endoftext|>", gpt2())
+    == "a=a café=Ġcaf+Ã© >Ċ ><|endoftext|>"
+  expect aligned("東 a", "東 a", gpt2()).is_same_text()
+}
+
+test "tokens that share a character are in one group" {
+  expect described("hi 😀 !", "hi ĠðŁĺ Ģ !", gpt2()) == "hi=hi 😀=ĠðŁĺ+Ģ !=!"
+  expect described("한 a", "▁ <0xED> <0x95> <0x9C> ▁a", llama())
+    == "한=<0xED>+<0x95>+<0x9C> a=▁a >▁"
+}
+
+test "a span that ends inside a character is never exact" {
+  rules = Rules { source: Markup.byte_level(), target: Markup.byte_level() }
+  alignment = aligned("ðŁĺ Ģ", "ðŁ ĺĢ", rules)
+  expect alignment.move_span(each(span(0, 1), span(1, 2)), :refuse) == :refused
+  expect alignment.move_span(span(0, 2), :refuse) == :exact(span(0, 2))
+}
+
+test "half a character at the end of a list matches nothing" {
+  expect described("a 😀", "a ĠðŁĺ", gpt2()) == "a=a <😀 >ĠðŁĺ"
+  expect not aligned("a", "a ðŁĺ", gpt2()).is_same_text()
+}
+
+test "a token that only looks like a byte is text" {
+  word = each("<0x4>", "<0xZZ>", "<0x414>", "<0x41")
+  expect aligned(word, word, llama()).is_same_text()
+}
+
+// GPT-2's table, built as its own encoder builds it.
+fn alphabet() -> List<Char> {
+  var chars = List<Char>(), next: u32 = 256
+  for byte in 0..256 {
+    is_printable = 33 <= byte <= 126 or 161 <= byte <= 172 or 174 <= byte <= 255
+    chars.push(Char.of(if is_printable { u32(byte) } else { next }) else '?')
+    if not is_printable { next += 1 }
+  }
+
+  chars
+}
+
+test "any text lines up with its bytes, however they're cut" (chars: List<Char>, cuts: List<Bool>) {
+  source = chars.map(char => "{char}")
+  var target: List<Text> = [""]
+  table = alphabet()
+  for at, byte in source.join("").bytes {
+    if cuts.get(at) == true { target.push("") }
+    target[target.size - 1].push_char(table[byte])
+  }
+
+  alignment = align(source, target, Rules { target: Markup.byte_level(), ignore_spaces: false })
+  expect alignment.is_same_text()
+}
+
+test "every byte is read the same in both encodings" {
+  byte = each(0..256)
+  rules = Rules {
+    source: Markup.sentence_piece(),
+    target: Markup.byte_level(),
+    ignore_spaces: false,
+    ignore_case: false,
+  }
+
+  alignment = align(["<0x{byte.hex(2)}>"], ["{alphabet()[byte]}"], rules)
+  expect alignment.is_same_text() and alignment.groups.size == 1
+}
