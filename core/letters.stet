@@ -11,6 +11,9 @@ pub data Letters { codes: List<u32> = [], owners: List<Span> = [] }
 // A letter's code is its code point. A byte that's no part of a character has this added to it.
 const first_stray_byte: u32 = 0x11_0000
 
+// An unknown token is one letter, with this code.
+pub const unknown: u32 = 0x11_0100
+
 pub fn letters_of(tokens: [Text], markup: Markup, rules: Rules) -> Letters {
   var bytes = List<u8>(), ends = List<Size>()
   for token in tokens {
@@ -33,7 +36,8 @@ pub fn letters_of(tokens: [Text], markup: Markup, rules: Rules) -> Letters {
         letters.add_text(normalized("{char}", rules), Span { start: token, end: last + 1 })
         at += size
       } else {
-        letters.add(first_stray_byte + u32(bytes[at]), own)
+        is_unknown = markup.unknown_tokens.has(tokens[token])
+        letters.add(if is_unknown { unknown } else { first_stray_byte + u32(bytes[at]) }, own)
         at += 1
       }
     }
@@ -45,6 +49,20 @@ pub fn letters_of(tokens: [Text], markup: Markup, rules: Rules) -> Letters {
 // Whether the place just before the letter at `at` is in the middle of a token.
 pub fn Letters.is_inside_token(self, at: Int) -> Bool {
   0 < at < @owners.size and @owners[at - 1].end > @owners[at].start
+}
+
+// The tokens that own these letters. Tokens that share a character come as one span.
+pub fn Letters.tokens_in(self, letters: Span) -> List<Span> {
+  var tokens = List<Span>()
+  for at in letters.start..letters.end {
+    if @is_inside_token(at) and edit tokens.last() is some(last) {
+      last.end = @owners[at].end
+    } else {
+      tokens.push(@owners[at])
+    }
+  }
+
+  tokens
 }
 
 fn Letters.add(edit self, code: u32, owners: Span) {
@@ -71,6 +89,9 @@ fn whole_chars(bytes: [u8]) -> Str {
 
 fn add_token_bytes(edit bytes: List<u8>, token: Str, markup: Markup) {
   if markup.special_tokens.any(special => special == token) { return }
+
+  // No character has this byte, so it keeps the token's place, and is never read as part of one.
+  if markup.unknown_tokens.any(other => other == token) { return bytes.push(0xff) }
   if markup.spellings.get(token) is some(spelling) { return bytes.extend(spelling) }
 
   rest = token[longest(markup.prefixes, mark => token.starts_with(mark))..]

@@ -29,11 +29,7 @@ pub fn matching_runs(source: Letters, target: Letters) -> List<Run> {
     return [Run { source: 0, target: 0, size: source.codes.size }]
   }
 
-  whole = Region {
-    source: Span { start: 0, end: source.codes.size },
-    target: Span { start: 0, end: target.codes.size },
-  }
-
+  whole = Region.whole(source.codes.size, target.codes.size)
   var runs = List<Run>()
   add_runs(edit runs, source, target, whole, all_searches)
   runs

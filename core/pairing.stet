@@ -1,12 +1,13 @@
 // Goes from matched letters back to tokens.
 
-import ./letters { Letters, letters_of }
+import ./letters { Letters, letters_of, unknown }
 import ./links { Links }
 import ./matching { matching_runs }
 import ./rules { Rules }
+import ./runs { Region }
 import ./span { Span }
 
-// A token is altered if it has a letter that the other list lacks.
+// A token is altered if it has a letter that the other list lacks, or its text is unknown.
 pub data Pairing { links: Links, is_source_altered: List<Bool>, is_target_altered: List<Bool> }
   where is_source_altered.size == links.source_size and is_target_altered.size == links.target_size
 
@@ -18,7 +19,11 @@ pub fn pair_tokens(source: [Text], target: [Text], rules: Rules) -> Pairing {
   var links = Links.new(source.size, target.size)
   var is_source_matched = List.filled(source_letters.codes.size, false)
   var is_target_matched = List.filled(target_letters.codes.size, false)
+  var rest = Region.whole(source_letters.codes.size, target_letters.codes.size)
   for run in matching_runs(source_letters, target_letters) {
+    link_unknowns(edit links, source_letters, target_letters, rest.before(run))
+    rest = rest.after(run)
+
     is_source_matched[run.source..][..run.size].fill(true)
     is_target_matched[run.target..][..run.size].fill(true)
     for offset in 0..run.size {
@@ -30,11 +35,40 @@ pub fn pair_tokens(source: [Text], target: [Text], rules: Rules) -> Pairing {
     }
   }
 
+  link_unknowns(edit links, source_letters, target_letters, rest)
+
   Pairing {
     links,
     is_source_altered: altered_tokens(source_letters, is_source_matched, source.size),
     is_target_altered: altered_tokens(target_letters, is_target_matched, target.size),
   }
+}
+
+// If one side of a gap between runs is nothing but unknown tokens, they stand for the other side.
+fn link_unknowns(edit links: Links, source: Letters, target: Letters, gap: Region) {
+  if gap.source.size() == 0 or gap.target.size() == 0 { return }
+  is_source_unknown = is_all_unknown(source, gap.source)
+  if not is_source_unknown and not is_all_unknown(target, gap.target) { return }
+
+  (sources, targets) = (source.tokens_in(gap.source), target.tokens_in(gap.target))
+  known_count = if is_source_unknown { targets.size } else { sources.size }
+
+  // At either end of the text a list may have been cut short, and an unknown token there mustn't
+  // swallow all that the other list has left.
+  is_enclosed = gap.follows_run and gap.precedes_run
+  if sources.size == targets.size {
+    for at, tokens in sources { link_all(edit links, tokens, targets[at]) }
+  } else if is_enclosed or known_count == 1 {
+    link_all(edit links, covering(sources), covering(targets))
+  }
+}
+
+fn is_all_unknown(letters: Letters, gap: Span) -> Bool {
+  letters.codes[gap.start..gap.end].all(code => code == unknown)
+}
+
+fn covering(spans: [Span]) -> Span {
+  Span { start: spans[0].start, end: spans[spans.size - 1].end }
 }
 
 // Ties all of these tokens into one group.
@@ -47,7 +81,9 @@ fn link_all(edit links: Links, source: Span, target: Span) {
 fn altered_tokens(letters: Letters, is_matched: [Bool], token_count: Size) -> List<Bool> {
   var is_altered = List.filled(token_count, false)
   for at, owners in letters.owners {
-    if not is_matched[at] { is_altered[owners.start..owners.end].fill(true) }
+    if not is_matched[at] or letters.codes[at] == unknown {
+      is_altered[owners.start..owners.end].fill(true)
+    }
   }
 
   is_altered

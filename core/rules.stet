@@ -27,6 +27,8 @@ pub data Markup {
   space_mark: Char? = none,
   // Whole tokens that stand for no text, such as [CLS].
   special_tokens: List<Text> = [],
+  // Whole tokens that stand for some text without saying which, such as [UNK].
+  unknown_tokens: List<Text> = [],
   // Whole tokens that stand for other text, such as -LRB- for an opening parenthesis.
   spellings: Map<Text, Text> = Map(),
   encoding: Encoding = :plain,
@@ -34,17 +36,30 @@ pub data Markup {
 
 // BERT and its relatives.
 pub fn Markup.word_piece() -> Markup {
-  Markup { prefixes: ["##"], special_tokens: ["[CLS]", "[SEP]", "[PAD]"] }
+  Markup {
+    prefixes: ["##"],
+    special_tokens: ["[CLS]", "[SEP]", "[PAD]"],
+    unknown_tokens: ["[UNK]", "[MASK]"],
+  }
 }
 
 // T5, XLM-R, Llama 2 and others that use SentencePiece.
 pub fn Markup.sentence_piece() -> Markup {
-  Markup { space_mark: '▁', special_tokens: ["<s>", "</s>", "<pad>"], encoding: :byte_fallback }
+  Markup {
+    space_mark: '▁',
+    special_tokens: ["<s>", "</s>", "<pad>"],
+    unknown_tokens: ["<unk>", "<mask>"],
+    encoding: :byte_fallback,
+  }
 }
 
 // GPT-2, RoBERTa and others that use byte-level BPE.
 pub fn Markup.byte_level() -> Markup {
-  Markup { special_tokens: ["<|endoftext|>", "<s>", "</s>", "<pad>"], encoding: :byte_level }
+  Markup {
+    special_tokens: ["<|endoftext|>", "<s>", "</s>", "<pad>"],
+    unknown_tokens: ["<unk>", "<mask>"],
+    encoding: :byte_level,
+  }
 }
 
 // The Penn Treebank, and tools that follow it.

@@ -14,6 +14,13 @@ pub data Region {
   precedes_run: Bool = false,
 }
 
+pub fn Region.whole(source_size: Size, target_size: Size) -> Region {
+  Region {
+    source: Span { start: 0, end: source_size },
+    target: Span { start: 0, end: target_size },
+  }
+}
+
 // The parts of a region on each side of a run that lies within it.
 pub fn Region.before(self, run: Run) -> Region {
   Region {

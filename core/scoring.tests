@@ -1,6 +1,5 @@
 import ./letters { letters_of }
 import ./rules { Markup, Rules }
-import ./span { Span }
 
 fn letters_in(words: Str) -> Letters {
   letters_of(words.words().map(word => copy word), Markup {}, Rules {})
@@ -8,11 +7,7 @@ fn letters_in(words: Str) -> Letters {
 
 fn best_runs(source: Letters, target: Letters) -> List<Run> {
   var runs = List<Run>()
-  region = Region {
-    source: Span { start: 0, end: source.codes.size },
-    target: Span { start: 0, end: target.codes.size },
-  }
-
+  region = Region.whole(source.codes.size, target.codes.size)
   add_best_runs(edit runs, source, target, region)
   runs
 }

@@ -81,7 +81,10 @@ test "each token of any two lists is accounted for once" (first: List<Piece>, se
 
 test "any list is the same text as itself, by any rules" (list: List<Text>, rules: Rules) {
   alignment = align(list, list, Rules { ..rules, target: rules.source })
-  expect alignment.is_same_text()
+  if not list.any(token => rules.source.unknown_tokens.has(token)) {
+    expect alignment.is_same_text()
+  }
+
   expect alignment.groups.all(group => group.source == group.target)
 
   // Only tokens that are bytes can share a character.

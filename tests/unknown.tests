@@ -1,0 +1,56 @@
+import tokalign { Markup, Rules, align }
+import ./helpers { aligned, bert, described, span }
+
+test "an unknown token stands for what the other list has in its place" {
+  expect described("I ♥ junk", "i [UNK] junk", bert()) == "I=i ♥=[UNK] junk=junk"
+  expect described("i [UNK] junk", "I ♥ junk", Rules { source: Markup.word_piece() })
+    == "i=I [UNK]=♥ junk=junk"
+  expect described("a♥b c", "▁a <unk> b ▁c", Rules { target: Markup.sentence_piece() })
+    == "a♥b=▁a+<unk>+b c=▁c"
+}
+
+test "several are paired one for one if the counts agree, and are otherwise one group" {
+  expect described("東 京 to", "[UNK] [UNK] to", bert()) == "東=[UNK] 京=[UNK] to=to"
+  expect described("to 東京", "to [UNK] [UNK]", bert()) == "to=to 東京=[UNK]+[UNK]"
+  expect described("to 東京 都 in", "to [UNK] [UNK] [UNK] in", bert())
+    == "to=to 東京+都=[UNK]+[UNK]+[UNK] in=in"
+}
+
+test "one at the end of an excerpt doesn't swallow the rest of the text" {
+  expect described("I ♥ my dog", "i [UNK]", bert()) == "I=i <♥ <my <dog >[UNK]"
+  expect described("we all ♥ dogs", "[UNK] dogs", bert()) == "dogs=dogs <we <all <♥ >[UNK]"
+}
+
+test "one with nothing in its place is unmatched" {
+  expect described("a b", "a [UNK] b", bert()) == "a=a b=b >[UNK]"
+}
+
+test "what moves through an unknown token is never exact" {
+  both = Rules { source: Markup.word_piece(), target: Markup.word_piece() }
+  alignment = aligned(each("I ♥ it", "i [UNK] it"), "i [UNK] it", both)
+  expect alignment.move_span(span(1, 2), :refuse) == :altered(span(1, 2))
+  expect alignment.move_labels([1, 2, 3]).labels == [:exact(1), :altered(2), :exact(3)]
+  expect not alignment.is_same_text()
+}
+
+// Halves of characters, unknown tokens and special ones, in any order.
+table Odd | token: Str {
+  letter  | "a"
+  word    | "abÃ"
+  lead    | "Ã"
+  trail   | "©"
+  both    | "©í"
+  rest    | "ķľ"
+  blank   | "Ġ"
+  special | "<s>"
+  unknown | "<unk>"
+}
+
+test "any jumble of bytes and unknown tokens can be aligned" (first: List<Odd>, second: List<Odd>) {
+  (source, target) = (first.map(odd => copy odd.token), second.map(odd => copy odd.token))
+  alignment =
+    align(source, target, Rules { source: Markup.byte_level(), target: Markup.byte_level() })
+  for token, moved in alignment.move_labels(first).labels {
+    if moved is :exact(label) { expect label != :unknown and second[token] != :unknown }
+  }
+}
