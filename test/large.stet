@@ -1,0 +1,71 @@
+// Aligns texts as long as a book, in the shapes that take the matcher's different paths. A search
+// that had become quadratic would take hours on these.
+
+import random
+import tokalign { Alignment, Markup, Rules, Span, align }
+
+const word_count = 200_000
+
+// Draws from 20,000 made-up words, some of which are far more common than others.
+fn book(seed: u64) -> List<Text> {
+  var rng = random.new(seed)
+  stock = List.filled_by(20_000, _ => {
+    var word = ""
+    for _ in 0..2 + rng.below(7) { word.push(u8('a') + u8(rng.below(26))) }
+    word
+  })
+
+  List.filled_by(word_count, _ => stock[rng.below(1 + rng.below(1 + rng.below(stock.size)))])
+}
+
+// Cuts each long word in two, in WordPiece's way.
+fn pieces(words: [Text]) -> List<Text> {
+  words.flat_map(word => if word.size > 5 {
+    List.filled(1, copy word[..3]) + ["##{word[3..]}"]
+  } else {
+    List.filled(1, word)
+  })
+}
+
+// Adds a digit to every nth word.
+fn respelled(words: [Text], n: Int) -> List<Text> {
+  List.filled_by(words.size, at => if at % n == 0 { "{words[at]}7" } else { words[at] })
+}
+
+fn timed(name: Str, source: [Text], target: [Text]) -> Alignment {
+  start = Clock.monotonic()
+  alignment = align(source, target, Rules { target: Markup.word_piece() })
+  Console.print("{name}: {alignment.groups.size} groups in {(Clock.monotonic() - start).ms()} ms")
+  alignment
+}
+
+data Mismatch { name: Text }
+
+// Each of `size` words from `first` on has to be a group by itself.
+fn check(name: Str, source: [Text], target: [Text], first: Int, size: Int) {
+  groups = timed(name, source, target).groups
+  expected = List.filled_by(size, at => Span { start: first + at, end: first + at + 1 })
+  if groups.map(group => group.source) != expected { fail Mismatch { name } }
+}
+
+fn main() {
+  words = book(1)
+  check("the same text", words, pieces(words), 0, word_count)
+  check("one word in 50 respelled", words, pieces(respelled(words, 50)), 0, word_count)
+  check("every word respelled", words, pieces(respelled(words, 1)), 0, word_count)
+  check("an excerpt", words, pieces(words[word_count / 2..][..400]), word_count / 2, 400)
+  check("a short excerpt", words, pieces(words[word_count / 2..][..20]), word_count / 2, 20)
+
+  chant = words[..7].repeat(word_count / 7)
+  check("a repeated line", chant, pieces(respelled(chant, 50)), 0, chant.size)
+  _ = timed("unrelated texts", words, book(2))
+  check("nothing in common", words, List<Text>.filled(word_count, "12345"), 0, 0)
+
+  // Moving things has to be quick too.
+  alignment = timed("one token against its words", [words.join(" ")], words)
+  if alignment.move_labels([1]).misfits() != [] { fail Mismatch { name: "labels" } }
+  tags = List<Text>.filled(word_count, "B-X")
+  if align(words, [words.join(" ")]).move_tags(tags, :widen).misfits.size != word_count {
+    fail Mismatch { name: "tags" }
+  }
+}
