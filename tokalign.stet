@@ -50,6 +50,17 @@ pub fn align(source: [Text], target: [Text], ignoring: Rules = Rules {}) -> Alig
   grouped(pair_tokens(source, target, ignoring))
 }
 
+// The same alignment the other way around, for moving spans and labels back from the target.
+pub fn Alignment.flipped(self) -> Alignment {
+  claim result.source_size() == @target_size() and result.target_size() == @source_size()
+
+  grouped(Pairing {
+    links: @pairing.links.flipped(),
+    is_source_altered: @pairing.is_target_altered,
+    is_target_altered: @pairing.is_source_altered,
+  })
+}
+
 fn grouped(take paired: Pairing) -> Alignment {
   claim identical(result.pairing, old paired)
 

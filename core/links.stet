@@ -57,6 +57,21 @@ pub fn Links.add(edit self, source: Size, target: Size) {
   }
 }
 
+// The same links, with the source and the target changing places.
+pub fn Links.flipped(self) -> Links {
+  claim result.source_size == @target_size and result.target_size == @source_size
+  claim result.all.size == @all.size
+  claim every at, link in @all {
+    result.all[at] == Link { source: link.target, target: link.source }
+  }
+
+  Links {
+    source_size: @target_size,
+    target_size: @source_size,
+    all: @all.map(link => Link { source: link.target, target: link.source }),
+  }
+}
+
 // The rest deal in spans of `all`, which they find by binary search.
 
 // The links of these source tokens.
