@@ -78,14 +78,12 @@ pub fn nearest_anchors(source: [u32], target: [u32], gram: Size) -> List<Run> {
 fn nearest_gram(source: [u32], target: [u32], gram: Size) -> (Size, Size)? {
   var in_source = Map<[u32], Size>(), in_target = Map<[u32], Size>()
   for at in 0..=max(source.size, target.size) - gram {
-    (from_source, from_target) = (source.slice(at, at + gram), target.slice(at, at + gram))
-    if from_source is some(letters) {
-      if from_target == letters { return (at, at) }
+    if source.slice(at, at + gram) is some(letters) {
       if in_target.get(letters) is some(place) { return (at, place) }
       _ = in_source.get_or_insert(letters, at)
     }
 
-    if from_target is some(letters) {
+    if target.slice(at, at + gram) is some(letters) {
       if in_source.get(letters) is some(place) { return (place, at) }
       _ = in_target.get_or_insert(letters, at)
     }

@@ -26,6 +26,7 @@ test nearest {
   "abcabc", "abc"        => [(0, 0, 3)]
   "aaa-aaaa", "aaa+aaaa" => [(0, 0, 3), (4, 4, 4)]
   "abc--abc", "abcabc"   => [(0, 0, 3), (5, 3, 3)]
+  "abcabc", "+++abc"     => [(0, 3, 3)]
   "abcabc", "abc--abc"   => [(0, 0, 3), (3, 5, 3)]
 }
 
