@@ -7,11 +7,13 @@ import ./anchors { nearest_anchors, unique_anchors }
 import ./letters { Letters }
 import ./runs { Region, Run }
 import ./scoring { add_best_runs }
-import ./span { Span }
 
 // A region is small if its table has at most this many cells for each of its letters. That's any
 // region of up to 256 letters on both sides, or up to 128 on one.
 const cells_per_letter = 128
+
+// The side of the largest square region that's small.
+const window = 2 * cells_per_letter
 
 // This many letters at each end of an anchor are left to be matched with the region beside it,
 // since an anchor knows nothing of tokens, and may run on into the wrong word.
@@ -21,7 +23,7 @@ const margin = 32
 type Search = unique(Size) | nearest(Size)
 
 // The most trustworthy come first. Each is used on the large regions that those before it leave.
-const all_searches: List<Search> = [:unique(20), :nearest(20), :unique(8), :nearest(8), :nearest(3)]
+const all_searches: List<Search> = [:unique(20), :nearest(20), :unique(8), :nearest(8)]
 
 // Returns runs of equal letters, in order in both texts.
 pub fn matching_runs(source: Letters, target: Letters) -> List<Run> {
@@ -35,7 +37,7 @@ pub fn matching_runs(source: Letters, target: Letters) -> List<Run> {
   runs
 }
 
-// allow(deep-input): it goes one level deeper for each of the five searches.
+// allow(deep-input): it goes one level deeper for each of the searches.
 fn add_runs(
   edit runs: List<Run>,
   source: Letters,
@@ -45,13 +47,10 @@ fn add_runs(
 ) {
   decreases searches.size
 
-  (height, width) = (region.source.size(), region.target.size())
-  if height == 0 or width == 0 { return }
-  if height * width <= cells_per_letter * (height + width) {
-    return add_best_runs(edit runs, source, target, region)
-  }
+  if region.source.size() == 0 or region.target.size() == 0 { return }
+  if is_small(region) { return add_best_runs(edit runs, source, target, region) }
 
-  search = searches.first() else return add_runs_by_slices(edit runs, source, target, region)
+  search = searches.first() else return add_runs_by_windows(edit runs, source, target, region)
   var rest = region
   for anchor in anchors_in(source, target, region, search) {
     core = without_margins(anchor)
@@ -61,6 +60,11 @@ fn add_runs(
   }
 
   add_runs(edit runs, source, target, rest, searches[1..])
+}
+
+fn is_small(region: Region) -> Bool {
+  (height, width) = (region.source.size(), region.target.size())
+  height * width <= cells_per_letter * (height + width)
 }
 
 fn anchors_in(source: Letters, target: Letters, region: Region, search: Search) -> List<Run> {
@@ -84,25 +88,25 @@ fn without_margins(run: Run) -> Run {
   Run { source: run.source + trim, target: run.target + trim, size: run.size - 2 * trim }
 }
 
-// Two texts with no anchor at all are taken to go at an even pace. They're cut into the same number
-// of slices, and each is matched with its partner.
-fn add_runs_by_slices(edit runs: List<Run>, source: Letters, target: Letters, region: Region) {
-  count = min(region.source.size(), region.target.size()).ceil_div(cells_per_letter)
-  for index in 0..count {
-    slice = Region {
-      source: slice_of(region.source, index, count),
-      target: slice_of(region.target, index, count),
-      follows_run: region.follows_run and index == 0,
-      precedes_run: region.precedes_run and index == count - 1,
+// Where there's no anchor at all, a window slides along both texts. Only the runs that start in its
+// first half are kept, since the later ones were chosen without seeing what comes next.
+fn add_runs_by_windows(edit runs: List<Run>, source: Letters, target: Letters, region: Region) {
+  var rest = region
+  while not is_small(rest) {
+    var found = List<Run>()
+    add_best_runs(edit found, source, target, rest.first(window))
+    half = rest.first(window / 2)
+    kept = found.partition_point(run => half.source.has(run.source) and half.target.has(run.target))
+    runs.extend(found[..kept])
+    if kept > 0 { rest = rest.after(found[kept - 1]) }
+
+    // Each pass moves at least one of the texts on by half a window.
+    if found.get(kept) is some(next) {
+      rest = rest.skip_to(next.source, next.target)
+    } else if half.source.has(rest.source.start) and half.target.has(rest.target.start) {
+      rest = rest.skip_to(half.source.end, half.target.end)
     }
-
-    add_best_runs(edit runs, source, target, slice)
   }
-}
 
-fn slice_of(whole: Span, index: Int, count: Int) -> Span {
-  Span {
-    start: whole.start + whole.size() * index / count,
-    end: whole.start + whole.size() * (index + 1) / count,
-  }
+  add_best_runs(edit runs, source, target, rest)
 }

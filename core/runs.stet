@@ -39,3 +39,21 @@ pub fn Region.after(self, run: Run) -> Region {
     precedes_run: @precedes_run,
   }
 }
+
+// At most `size` letters from the start of each side.
+pub fn Region.first(self, size: Size) -> Region {
+  Region {
+    source: Span { start: @source.start, end: min(@source.start + size, @source.end) },
+    target: Span { start: @target.start, end: min(@target.start + size, @target.end) },
+    follows_run: @follows_run,
+  }
+}
+
+// What's left if the letters before these places stay unmatched.
+pub fn Region.skip_to(self, source: Int, target: Int) -> Region {
+  Region {
+    source: Span { start: source, end: @source.end },
+    target: Span { start: target, end: @target.end },
+    precedes_run: @precedes_run,
+  }
+}

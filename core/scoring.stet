@@ -7,6 +7,7 @@
 
 import ./letters { Letters }
 import ./runs { Region, Run }
+import ./span { Span }
 
 // Each matched letter earns this much. It pays for a lone letter that starts or ends a token on
 // both sides, as w does in "won't" and "will", but not for one that two words share by chance.
@@ -76,17 +77,15 @@ pub fn add_best_runs(edit runs: List<Run>, source: Letters, target: Letters, reg
 // Returns the table row by row, and whether the best way through it ends with a matched letter.
 fn fill_table(source: Letters, target: Letters, region: Region) -> (List<Steps>, Bool) {
   width = region.target.size() + 1
-  target_cuts =
-    List.filled_by(width, column => Int(target.is_inside_token(region.target.start + column)))
+  source_cuts = cuts_in(source, region.source, region.precedes_run)
+  target_cuts = cuts_in(target, region.target, region.precedes_run)
 
   var steps = List<Steps>()
   var above = List.filled(width, Scores { in_run: impossible, in_gap: impossible })
   var current = copy above
-  for row in 0..=region.source.size() {
+  for row, source_cut in source_cuts {
     swap(edit above, edit current)
     at = region.source.start + row
-    source_cut = Int(source.is_inside_token(at))
-    source_cut_above = Int(source.is_inside_token(at - 1))
     for column in 0..width {
       var in_run = impossible, in_gap = impossible
       var step = Steps { starts_run: false, gap: :end_run }
@@ -96,7 +95,7 @@ fn fill_table(source: Letters, target: Letters, region: Region) -> (List<Steps>,
           and column > 0
           and source.codes[at - 1] == target.codes[region.target.start + column - 1] {
         before = above[column - 1]
-        started = before.in_gap - start_cost(source_cut_above + target_cuts[column - 1])
+        started = before.in_gap - start_cost(source_cuts[row - 1] + target_cuts[column - 1])
         step.starts_run = started > before.in_run
         in_run = max(started, before.in_run) + letter_gain
       }
@@ -116,8 +115,17 @@ fn fill_table(source: Letters, target: Letters, region: Region) -> (List<Steps>,
   }
 
   last = current[width - 1]
-  cuts = Int(source.is_inside_token(region.source.end)) + target_cuts[width - 1]
+  cuts = source_cuts[source_cuts.size - 1] + target_cuts[width - 1]
   (steps, region.precedes_run and last.in_run > last.in_gap - start_cost(cuts))
+}
+
+// Returns 1 for each place in the span that's inside a token, and 0 for the others. If no run comes
+// next, the span's end is just where the search stopped looking, and it's free to stop there.
+fn cuts_in(letters: Letters, span: Span, precedes_run: Bool) -> List<u8> {
+  var cuts =
+    List.filled_by(span.size() + 1, at => u8(Int(letters.is_inside_token(span.start + at))))
+  if not precedes_run { cuts[span.size()] = 0 }
+  cuts
 }
 
 fn start_cost(cuts: Int) -> Int { run_cost + cut_costs[cuts] }
