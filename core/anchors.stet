@@ -1,53 +1,77 @@
 // Two quick ways to find long runs that two texts share. Both look for a gram, which is `gram`
-// letters in a row, and take time in proportion to the texts' sizes (times a logarithm, for one).
+// letters in a row, and take time about in proportion to the texts' sizes.
 // The runs that they return are in order in both texts, and don't overlap.
 
 import ./runs { Run }
 
-// Where a gram of the target has been seen so far.
-type Sighting = in_target(Size) | once_in_each(source: Size, target: Size) | repeated
+// A gram is rare if neither text has it more often than this. Taking only those that occur once
+// goes wrong where a passage is repeated, as the few that are left there come from misspellings.
+const max_repeats = 8
 
-// Builds runs around the grams that occur just once in each text. Those are seldom a coincidence,
-// so this finds its way past an insertion of any size.
-pub fn unique_anchors(source: [u32], target: [u32], gram: Size) -> List<Run> {
-  var sightings = Map<[u32], Sighting>()
-  for at in 0..=target.size - gram {
-    edit sighting = sightings.get_or_insert(target[at..at + gram], :in_target(at))
-    if sighting != :in_target(at) { sighting = :repeated }
-  }
+// How often each text has a gram, and the last place where the target does.
+data Tally { in_source: Size = 0, in_target: Size = 0, last_place: Size? = none }
 
-  for at in 0..=source.size - gram {
-    if edit sightings.get(source[at..at + gram]) is some(sighting) {
-      sighting = if sighting is :in_target(place) { :once_in_each(at, place) } else { :repeated }
-    }
-  }
-
-  // A Map keeps its entries in the order that they were added, which is the target's.
-  var pairs = List<(Size, Size)>()
-  for _, sighting in sightings {
-    if sighting is :once_in_each(i, j) { pairs.push((i, j)) }
-  }
-
-  var runs = List<Run>(), source_end = 0, target_end = 0
-  for (i, j) in longest_rising(pairs) {
-    if i < source_end or j < target_end { continue }
-    before = source[source_end..i].common_suffix(target[target_end..j]).size
+// Builds runs around as many rare grams as can be matched in order. Those are seldom a
+// coincidence, so this finds its way past an insertion of any size.
+pub fn rare_anchors(source: [u32], target: [u32], gram: Size) -> List<Run> {
+  var runs = List<Run>(), latest = Run { source: 0, target: 0, size: 0 }
+  for (i, j) in longest_rising(rare_pairs(source, target, gram)) {
+    if i - latest.source == j - latest.target and i < latest.source + latest.size { continue }
+    before = source[..i].common_suffix(target[..j]).size
     after = source[i..].common_prefix(target[j..]).size
-    runs.push(Run { source: i - before, target: j - before, size: before + after })
-    (source_end, target_end) = (i + after, j + after)
+    latest = Run { source: i - before, target: j - before, size: before + after }
+
+    // Its first letters may have been matched with an earlier copy of themselves.
+    while runs.last() is some(last) and latest.covers(last) { runs.pop() }
+    overlap = runs.last().map(last => latest.overlap(last)) else 0
+    if latest.size - overlap >= gram {
+      runs.push(Run {
+        source: latest.source + overlap,
+        target: latest.target + overlap,
+        size: latest.size - overlap,
+      })
+    }
   }
 
   runs
 }
 
-// Returns as many of the pairs as can be kept, in order, with their first parts rising.
+// Returns the places of each rare gram in the two texts, in every combination. They're in the
+// source's order, and for one place in the source, against the target's.
+fn rare_pairs(source: [u32], target: [u32], gram: Size) -> List<(Size, Size)> {
+  var tallies = Map<[u32], Tally>(), earlier_place = List<Size?>()
+  for j in 0..=target.size - gram {
+    edit tally = tallies.get_or_insert(target[j..j + gram], Tally {})
+    earlier_place.push(replace(edit tally.last_place, j))
+    tally.in_target += 1
+  }
+
+  for i in 0..=source.size - gram {
+    if edit tallies.get(source[i..i + gram]) is some(tally) { tally.in_source += 1 }
+  }
+
+  var pairs = List<(Size, Size)>()
+  for i in 0..=source.size - gram {
+    tally = tallies.get(source[i..i + gram]) else continue
+    if max(tally.in_source, tally.in_target) > max_repeats { continue }
+    var place = tally.last_place
+    while place is some(j) {
+      pairs.push((i, j))
+      place = earlier_place[j]
+    }
+  }
+
+  pairs
+}
+
+// Returns as many of the pairs as can be kept, in order, with their second parts rising.
 fn longest_rising(pairs: [(Size, Size)]) -> List<(Size, Size)> {
   // ends[n] is the pair that ends the best chain of n + 1 so far.
   var ends = List<Size>(), previous = List<Size?>()
   for at, pair in pairs {
-    size = ends.partition_point(end => pairs[end].0 < pair.0)
+    size = ends.partition_point(end => pairs[end].1 < pair.1)
     previous.push(ends.get(size - 1))
-    if size == ends.size { ends.push(at) } else { ends[size] = at }
+    if size == ends.size { ends.push(at) } else if pair.1 < pairs[ends[size]].1 { ends[size] = at }
   }
 
   var chain = List<(Size, Size)>(), next: Size? = ends.last()
@@ -62,7 +86,7 @@ fn longest_rising(pairs: [(Size, Size)]) -> List<(Size, Size)> {
 }
 
 // Reads both texts from the start, and after each difference goes on from the nearest gram that
-// they share. This copes with a text that repeats itself, where no gram is unique.
+// they share. This copes with a text that repeats itself, where no gram is rare.
 pub fn nearest_anchors(source: [u32], target: [u32], gram: Size) -> List<Run> {
   var runs = List<Run>(), source_end = 0, target_end = 0
   while nearest_gram(source[source_end..], target[target_end..], gram) is some((ahead_i, ahead_j)) {

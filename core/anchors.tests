@@ -4,15 +4,17 @@ fn triples(runs: [Run]) -> List<(Int, Int, Int)> {
   runs.map(run => (run.source, run.target, run.size))
 }
 
-fn unique(source: Str, target: Str) -> List<(Int, Int, Int)> {
-  triples(unique_anchors(codes(source), codes(target), 3))
+fn rare(source: Str, target: Str) -> List<(Int, Int, Int)> {
+  triples(rare_anchors(codes(source), codes(target), 3))
 }
 
-test unique {
+test rare {
   "ab", "ab"               => []
   "abc-abcde", "abcde"     => [(4, 0, 5)]
-  "abcabc", "abc"          => []
-  "abc", "abcabc"          => []
+  "abcabc", "abc"          => [(0, 0, 3)]
+  "aaaaaaaaaaa", "aaa"     => []
+  "abc", "abcabc"          => [(0, 0, 3)]
+  "aaa", "aaaaaaaaaaa"     => []
   "xyz-abcde", "abcde+xyz" => [(4, 0, 5)]
   "abc-def", "abcdef"      => [(0, 0, 3), (4, 3, 3)]
 }
@@ -33,7 +35,7 @@ test nearest {
 test "anchors are equal letters, in order" (first: List<Bool>, second: List<Bool>) {
   (source, target) = (first.map(bit => u32(Int(bit))), second.map(bit => u32(Int(bit))))
   gram = each(1, 3, 5)
-  for runs in [unique_anchors(source, target, gram), nearest_anchors(source, target, gram)] {
+  for runs in [rare_anchors(source, target, gram), nearest_anchors(source, target, gram)] {
     var i = 0, j = 0
     for run in runs {
       expect i <= run.source and j <= run.target and run.size >= gram

@@ -3,7 +3,7 @@
 // A small region gets the best match there is. A large one is pinned at anchors, which are long
 // runs that both texts have, and the regions between those are matched in the same way.
 
-import ./anchors { nearest_anchors, unique_anchors }
+import ./anchors { nearest_anchors, rare_anchors }
 import ./letters { Letters }
 import ./runs { Region, Run }
 import ./scoring { add_best_runs }
@@ -20,10 +20,10 @@ const window = 2 * cells_per_letter
 const margin = 32
 
 // A way to find anchors, with the size of its grams.
-type Search = unique(Size) | nearest(Size)
+type Search = rare(Size) | nearest(Size)
 
 // The most trustworthy come first. Each is used on the large regions that those before it leave.
-const all_searches: List<Search> = [:unique(20), :nearest(20), :unique(8), :nearest(8)]
+const all_searches: List<Search> = [:rare(20), :nearest(20), :rare(8), :nearest(8)]
 
 // Returns runs of equal letters, in order in both texts.
 pub fn matching_runs(source: Letters, target: Letters) -> List<Run> {
@@ -71,7 +71,7 @@ fn anchors_in(source: Letters, target: Letters, region: Region, search: Search) 
   source_codes = source.codes[region.source.start..region.source.end]
   target_codes = target.codes[region.target.start..region.target.end]
   anchors = match search {
-    :unique(gram) => unique_anchors(source_codes, target_codes, gram)
+    :rare(gram) => rare_anchors(source_codes, target_codes, gram)
     :nearest(gram) => nearest_anchors(source_codes, target_codes, gram)
   }
 

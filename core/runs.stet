@@ -5,6 +5,14 @@ import ./span { Span }
 // `size` letters that are the same in both texts, starting at these two places.
 pub data Run { source: Size, target: Size, size: Size }
 
+// The number of letters that this run has to lose from its start, to come after `earlier`.
+pub fn Run.overlap(self, earlier: Run) -> Int {
+  max(max(earlier.source - @source, earlier.target - @target) + earlier.size, 0)
+}
+
+// Whether this run takes in all of `earlier`'s letters in one text, and goes on past them.
+pub fn Run.covers(self, earlier: Run) -> Bool { earlier.size <= @overlap(earlier) < @size }
+
 // A part of each text, whose letters are still to be matched.
 pub data Region {
   source: Span,

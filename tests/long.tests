@@ -57,6 +57,15 @@ test "an excerpt that's in the text twice is matched with the first" {
   expect is_word_for_word(align(source, respelled(passage)), 300, 100)
 }
 
+// Losing its 7 makes the first copy look like the last.
+test "a slip in one of several near copies doesn't drag the match to another" {
+  (opening, closing) = (prose(1, 150), prose(2, 150))
+  draft = opening + ["7"] + closing
+  source = draft + draft + opening + closing
+  alignment = align(source, opening + closing + draft)
+  expect alignment.unmatched_target == [] and alignment.groups.size == 601
+}
+
 test "a text with an undeclared mark on every letter still lines up" {
   source = prose(1, 200).flat_map(word => word.char_list().map(char => "{char}"))
   expect is_word_for_word(align(source, source.map(letter => "##{letter}")), 0, source.size)
