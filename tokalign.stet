@@ -3,7 +3,9 @@
 pub module
 
 import ./core/encodings
-import ./core/groups { are_in_order, is_smallest, keep_links_whole, left_over, smallest_groups }
+import ./core/groups {
+  are_distinct_tokens, are_in_order, is_smallest, keep_links_whole, left_over, smallest_groups,
+}
 import ./core/links { Link }
 import ./core/pairing { Pairing, pair_tokens }
 import ./core/rules
@@ -42,6 +44,8 @@ pub type Alignment {
   claim every token in 0..@pairing.links.target_size {
     @unmatched_target.has(token) == not @groups.any(group => group.target.has(token))
   }
+  claim are_distinct_tokens(@unmatched_source, @pairing.links.source_size)
+  claim are_distinct_tokens(@unmatched_target, @pairing.links.target_size)
 
 // Any two lists can be aligned. What they don't have in common is left unmatched.
 pub fn align(source: [Text], target: [Text], ignoring: Rules = Rules {}) -> Alignment {

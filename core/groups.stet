@@ -115,12 +115,16 @@ fn group_from(links: Links, start: Size) -> (Group, Size) {
   (Group { source, target }, end)
 }
 
+pub spec fn are_distinct_tokens(tokens: [Size], size: Int) -> Bool {
+  (every token in tokens { token < size })
+    and every i in 1..tokens.size { tokens[i - 1] < tokens[i] }
+}
+
 // Returns, in order, the tokens below `size` that are in none of the spans.
 pub fn left_over(spans: [Span], size: Size) -> List<Size> {
   require every span in spans { 0 <= span.start and span.end <= size }
   claim every token in 0..size { result.has(token) == not spans.any(span => span.has(token)) }
-  claim every token in result { token < size }
-  claim every i in 1..result.size { result[i - 1] < result[i] }
+  claim are_distinct_tokens(result, size)
 
   var is_covered = List.filled(size, false)
   for at, span in spans {
