@@ -42,6 +42,13 @@ test "tags of another scheme are an error, as are too few" {
   expect alignment.move_tags(["O"], :widen) fails WrongCount { labels: 1, tokens: 2 }
 }
 
+test "the errors say what's wrong" {
+  expect "{BadTag { token: 1, tag: "S-PER" }}"
+    == `the tag of token 1 is "S-PER", and not O, B-KIND or I-KIND`
+  expect "{WrongCount { labels: 1, tokens: 2 }}"
+    == "the number of labels is 1, but the number of tokens is 2"
+}
+
 test "every entity is in the tags or is reported as left out" (text: List<Shared>, on_cut: OnCut) {
   (source, target) = two_cuts(text)
   kinds = List.filled_by(source.size, token => "{token}")
