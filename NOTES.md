@@ -1,5 +1,13 @@
 # Notes
 
+## Open questions
+- **Is an edge inside a token if the rest of that token matches nothing?** Moving "cat" to "cats", or
+  "York" to "York's" when the source has no "'s", can't be told from a respelling. It's taken as one:
+  the span moves whatever the caller chose, even `:refuse`, and is marked `:altered`.
+- **What do spans count?** Tokens. For offsets in characters, the caller makes each character a token.
+- **Should a word that was replaced be grouped with its replacement?** Only if they share enough
+  characters. "dog" and "cat" in the same place are both unmatched.
+
 ## Rules that must always hold
 1. Each of my tokens is in exactly one group, or else is listed as unmatched.
 2. Groups never cross: they come in the same order in both lists.
@@ -10,3 +18,20 @@
 5. A span that's called exact covers the same text as mine, apart from what I said to ignore.
 6. No label is dropped, made up, or chosen over a different one without my being told.
 7. Two cuts of the same text line up completely, however long it is.
+
+## Other rules
+- A group has no holes. A token between two pieces of one word joins their group, even if it's
+  ignored or matches nothing. Anywhere else, such a token is unmatched.
+- A span is widened or narrowed to the nearest tokens, and not to whole groups.
+- Ignored tokens at a span's edges are left out, and don't make it inexact. An empty span is unmatched.
+- A lone character that two words share in their middles isn't enough to group them.
+- If passages were reordered, the longer is matched and the other is unmatched. If an excerpt fits
+  two places equally well, it gets the first.
+- Composed and decomposed accents are always the same text. The order of several marks on one letter
+  is only put right within a token.
+- Unknown tokens take the other list's tokens in their place one for one if the counts agree, and
+  otherwise as one group. At either end of the text, where a list may have been cut short, they
+  stay unmatched unless the counts agree or the other list has just one token there.
+- A byte that's no part of a character matches only the same stray byte.
+- An I- tag with nothing to continue begins an entity. If two entities are widened into one token,
+  the first keeps it, and the whole of the second is left out and reported.

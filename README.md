@@ -1,4 +1,123 @@
 # tokalign
 
 A Stet package that lines up two ways of cutting the same text into tokens, and moves labels and
-spans between them. SPEC.md says what it's for.
+spans between them, even if the spelling differs. Add it with `stet add DIR you/tokalign`, where DIR
+is this folder.
+
+```stet
+import you/tokalign { Markup, Rules, Span, align }
+
+test "words line up with a model's pieces" {
+  words: List<Text> = ["Anna", "doesn't", "like", "colours"]
+  pieces: List<Text> = ["[CLS]", "an", "##na", "doesn", "##'", "##t", "like", "colors"]
+  alignment = align(words, pieces, Rules { target: Markup.word_piece() })
+  expect alignment.groups[1].target == Span { start: 3, end: 6 }  // doesn ##' ##t
+  expect alignment.unmatched_target == [0]  // [CLS]
+
+  // A span counts tokens from 0, and leaves out its end.
+  expect alignment.move_span(Span { start: 0, end: 1 }, :refuse) == :exact(Span { start: 1, end: 3 })
+
+  // Going back, "doesn" ends inside the word "doesn't".
+  back = alignment.flipped()
+  expect back.move_span(Span { start: 3, end: 4 }, :widen) == :widened(Span { start: 1, end: 2 })
+
+  moved = alignment.move_labels([10, 20, 30, 40])
+  expect moved.labels[2] == :exact(10) and moved.labels[7] == :altered(40)
+  expect moved.misfits() == [0, 7] and moved.lost == []
+
+  entities = alignment.move_tags(["B-PER", "O", "O", "O"], :widen)
+  expect entities.tags[..4].join(" ") == "O B-PER I-PER O" and entities.misfits == []
+}
+
+test "for offsets in characters, make each character a token" {
+  chars = "to New York's".char_list().map(char => "{char}")
+  alignment = align(chars, ["to", "new", "york's"])
+  expect alignment.move_span(Span { start: 3, end: 11 }, :narrow) == :narrowed(Span { start: 1, end: 2 })
+}
+```
+
+demo/main.stet is a whole program. Build it with `stet build demo/main.stet -o tmp/demo`.
+
+## Calls
+`align(source, target, rules)` returns an Alignment, and never fails. It has:
+
+| | |
+|-|-|
+| `groups` | The smallest runs of source and target tokens that correspond, in order. |
+| `unmatched_source`, `unmatched_target` | The tokens that are in no group. |
+| `is_same_text()` | Whether the lists differ only in what the rules ignore. |
+| `flipped()` | The same alignment, from the target to the source. |
+| `move_span(span, on_cut)` | Moves a span. If an edge falls inside a target token, `:widen` takes that token in, `:narrow` leaves it out, and `:refuse` gives up. |
+| `move_labels(labels)` | Gives each target token the label of the source tokens that it overlaps. A label is anything that can be copied and compared. |
+| `move_tags(tags, on_cut)` | Moves BIO tags as whole entities, and lists those that didn't move exactly. |
+
+The last three fail if the span is outside the source, the number of labels is wrong, or a tag isn't
+`O`, `B-KIND` or `I-KIND`. Otherwise they say how each thing fits:
+
+| Result | For | Meaning |
+|-|-|-|
+| `:exact` | both | It fits cleanly. Every other result is inexact. |
+| `:altered` | both | It moved, but the text is spelled differently, or is partly missing or unknown. |
+| `:widened`, `:narrowed`, `:refused` | spans | An edge fell inside a token. |
+| `:vanished` | spans | Narrowing left nothing. |
+| `:conflict` | labels | The token overlaps several labels, which are all given for you to choose from. |
+| `:unmatched` | both | The other list has nothing for it. |
+
+## Rules
+| Field | Default | What's ignored in both lists |
+|-|-|-|
+| `ignore_case` | true | Case, so that ß is ss |
+| `ignore_accents` | true | Accents and other nonspacing marks |
+| `ignore_spaces` | true | White space, control characters and invisible ones |
+| `ignore_typography` | true | Ligatures, full-width letters and the like, and curly against straight quotes |
+| `ignore_punctuation` | false | Punctuation |
+| `ignored_chars` | `""` | These characters, exactly as they're written |
+
+`source` and `target` each hold a Markup, which says what that list's tokenizer adds. The default is
+nothing. `Markup.word_piece()` is for BERT, `sentence_piece()` for T5 and Llama 2, `byte_level()` for
+GPT-2 and RoBERTa, and `treebank()` for the Penn Treebank. To adjust one, write
+`Markup { ..Markup.word_piece(), suffixes: ["@@"] }`.
+
+| Field | Example | |
+|-|-|-|
+| `prefixes`, `suffixes` | `##`, `@@` | The longest that fits is removed, once |
+| `space_mark` | `▁` | Stands for a space |
+| `special_tokens` | `[CLS]` | Stand for no text |
+| `unknown_tokens` | `[UNK]` | Stand for whatever the other list has in their place |
+| `spellings` | `-LRB-` to `(` | Whole tokens that stand for other text |
+| `encoding` | `:byte_level`, `:byte_fallback` | Tokens are bytes, and may cut a character |
+
+## How characters are matched
+Differences that the rules don't cover are bridged by matching as many characters as possible, in
+order, with a preference for unbroken runs and whole tokens. So "colour" finds "color", "won't" finds
+"will not", and an excerpt finds its place in a book. It's still a guess: "cat" is also grouped with
+a "hat" in its place, and a respelled word can take in a neighbor that the other list lacks. Those
+come out as inexact. Where the lists differ and a word is repeated, the wrong copy can be chosen, and
+that isn't reported.
+
+Time and memory grow about in proportion to the text. 200,000 words take 0.1 s if the texts are the
+same, 0.5 s if one word in 50 is respelled, and 3.5 s if they're unrelated, in at most 250 MB.
+
+## What's proved
+These hold for any tokens and rules, given which tokens were found to share text. Finding that is
+only tested.
+- Every token is in exactly one group or is listed once as unmatched. No group is empty on either
+  side, and groups never cross.
+- Tokens that share text are in the same group, and no group can be trimmed or split without
+  parting two that do.
+- A span is widened, narrowed or refused exactly when a target token has text from both inside and
+  outside it, and as you chose. It's then never called exact.
+- An exact, altered or widened span has every target token that shares text with yours. An exact,
+  altered or narrowed one has none that shares text with the rest of the source, and narrowing drops
+  only those that do.
+- A target token gets every label of the source tokens that it shares text with, and no other, and
+  has a conflict exactly when they differ. The lost labels are those of the unmatched source tokens.
+  This is proved for labels that are Ints.
+
+## What's only tested
+- Applying the rules and matching the characters. Short matches are compared with a search of every
+  possibility, and test/large.stet runs texts as long as a book. That matches come in order is also
+  checked on every call.
+- Telling `:exact` from `:altered`, and so that an exact span has the same text as yours.
+- Moving BIO tags.
+- That no call panics.
