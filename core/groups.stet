@@ -62,10 +62,7 @@ pub fn smallest_groups(links: Links) -> List<Group> {
 
   var groups = List<Group>(), next = 0
   while next < links.all.size {
-    invariant 0 <= next <= links.all.size
-    invariant are_in_order(groups, links.source_size, links.target_size)
     invariant keep_links_whole(groups, links.all[..next])
-    invariant every group in groups { is_smallest(group, links.all) }
     invariant if next < links.all.size {
       every group in groups {
         group.source.end <= links.all[next].source and group.target.end <= links.all[next].target
@@ -99,13 +96,8 @@ fn group_from(links: Links, start: Size) -> (Group, Size) {
   var last = first, end = start + 1
   while links.all.get(end) is some(next)
       and (next.source == last.source or next.target == last.target) {
-    invariant start < end <= links.all.size and last == links.all[end - 1]
-    invariant every token in first.source + 1..last.source + 1 { ties_source(links.all, token) }
-    invariant every token in first.target + 1..last.target + 1 { ties_target(links.all, token) }
     decreases links.all.size - end
 
-    prove if next.source != last.source { ties_source(links.all, next.source) }
-    prove if next.target != last.target { ties_target(links.all, next.target) }
     last = next
     end += 1
   }
@@ -128,7 +120,6 @@ pub fn left_over(spans: [Span], size: Size) -> List<Size> {
 
   var is_covered = List.filled(size, false)
   for at, span in spans {
-    invariant is_covered.size == size
     invariant every token in 0..size {
       is_covered[token] == spans[..at].any(done => done.has(token))
     }

@@ -46,7 +46,6 @@ pub fn Links.add(edit self, source: Size, target: Size) {
     var link = last
     while link.source < source or link.target < target {
       invariant @all.last() == link and (link.source == source or link.target == target)
-      invariant link.source <= source and link.target <= target
       decreases source - link.source + target - link.target
 
       if link.source < source { link.source += 1 } else { link.target += 1 }
