@@ -29,6 +29,13 @@ test "half a character at the end of a list matches nothing" {
   expect not aligned("a", "a ðŁĺ", gpt2()).is_same_text()
 }
 
+test "every token with a byte of an extra character is altered" {
+  starts_extra = aligned("ab", "ðŁĺ Ģab", gpt2())
+  expect starts_extra.move_span(span(0, 1), :refuse) == :altered(span(1, 2))
+  expect starts_extra.move_labels([1]).labels == [:unmatched, :altered(1)]
+  expect aligned("ab", "abðŁĺ Ģ", gpt2()).move_labels([1]).labels == [:altered(1), :unmatched]
+}
+
 test "a token that only looks like a byte is text" {
   word = each("<0x4>", "<0xZZ>", "<0x414>", "<0x41")
   expect aligned(word, word, llama()).is_same_text()

@@ -25,6 +25,12 @@ test "respelled tokens and lost labels are reported" {
   expect moved.misfits() == [0, 1] and moved.lost == [1]
 }
 
+test "a joined token is altered if any of its parts is" {
+  source = each("water colour s", "waster color s", "water color so")
+  expect aligned(source, "watercolors").move_labels([1, 1, 1]).labels == [:altered(1)]
+  expect aligned("water colour", "watercolor").move_labels([1, 1]).labels == [:altered(1)]
+}
+
 test "there has to be a label for each source token" {
   expect aligned("a b", "ab").move_labels([1]) fails WrongCount { labels: 1, tokens: 2 }
   expect aligned("a b", "ab").move_labels([1, 2, 3]) fails WrongCount { labels: 3, tokens: 2 }

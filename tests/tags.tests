@@ -26,6 +26,29 @@ test "of two entities that are widened into one token, the first keeps it" {
   ]
 }
 
+test "an entity doesn't overwrite the end of the one before it" {
+  moved = aligned("New York - Oslo", "New York-Oslo").move_tags(tokens("B-A I-A O B-B"), :widen)
+  expect moved.tags == tokens("B-A I-A")
+  expect moved.misfits == [
+    Misfit { kind: "A", from: span(0, 2), moved: :widened(span(0, 2)), is_tagged: true },
+    Misfit { kind: "B", from: span(3, 4), moved: :widened(span(1, 2)), is_tagged: false },
+  ]
+}
+
+test "a respelled entity is tagged and reported" {
+  moved = aligned("colour", "color").move_tags(["B-X"], each(OnCut.all))
+  expect moved.tags == ["B-X"]
+  expect moved.misfits
+    == [Misfit { kind: "X", from: span(0, 1), moved: :altered(span(0, 1)), is_tagged: true }]
+}
+
+test "an entity that the target lacks is reported" {
+  moved = aligned("a 7", "a").move_tags(["O", "B-X"], each(OnCut.all))
+  expect moved.tags == ["O"]
+  expect moved.misfits
+    == [Misfit { kind: "X", from: span(1, 2), moved: :unmatched, is_tagged: false }]
+}
+
 test "neighboring entities stay apart, and I- may begin one" {
   moved =
     aligned("a b c d e f", "a b c d e f").move_tags(tokens("I-X B-X I-Y-Z I-Y-Z O I-Y-Z"), :widen)

@@ -25,6 +25,12 @@ test "one with nothing in its place is unmatched" {
   expect described("a b", "a [UNK] b", bert()) == "a=a b=b >[UNK]"
 }
 
+test "one beside a token that matches nothing stands for nothing" {
+  expect described("a ♥ b", "a [UNK] 7 b", bert()) == "a=a b=b <♥ >[UNK] >7"
+  expect described("a 7 [UNK] b", "a ♥ b", Rules { source: Markup.word_piece() })
+    == "a=a b=b <7 <[UNK] >♥"
+}
+
 test "what moves through an unknown token is never exact" {
   both = Rules { source: Markup.word_piece(), target: Markup.word_piece() }
   alignment = aligned(each("I ♥ it", "i [UNK] it"), "i [UNK] it", both)
