@@ -73,17 +73,14 @@ fn Alignment.label_for<L: Copy + Equal>(self, token: Size, labels: [L]) -> Moved
   require token < @target_size(), labels.size == @source_size()
   claim is_faithful(result, token, @pairing.links.all, labels)
 
-  own = @pairing.links.of_target(token)
-  if own.size() == 0 { return :unmatched }
-  links = @pairing.links.all[own.start..own.end]
-  label = labels[links[0].source]
-  if links.any(link => labels[link.source] != label) {
-    return :conflict(links.map(link => labels[link.source]))
+  sources = @pairing.links.sources_of(token) else return :unmatched
+  own = labels[sources.start..sources.end]
+  if own.any(label => label != own[0]) { return :conflict(copy own) }
+  if @is_altered(sources, Span { start: token, end: token + 1 }) {
+    :altered(own[0])
+  } else {
+    :exact(own[0])
   }
-
-  is_altered =
-    @pairing.is_target_altered[token] or links.any(link => @pairing.is_source_altered[link.source])
-  if is_altered { :altered(label) } else { :exact(label) }
 }
 
 // The token has every label of the source tokens that it's linked to, and no other.
@@ -94,15 +91,13 @@ spec fn is_faithful<L: Copy + Equal>(
   labels: [L],
 ) -> Bool {
   match moved {
-    :exact(label) | :altered(label) => links.any(link => link.target == token)
-      and every link in links { link.target != token or labels.get(link.source) == label }
+    :exact(label) | :altered(label) => links.any(link => link.target.has(token))
+      and every source, own in labels { not are_linked(links, source, token) or own == label }
     :conflict(all) => (any label in all { label != all[0] })
-      and (every link in links {
-        link.target != token or any label in all { labels.get(link.source) == label }
-      })
+      and (every source, own in labels { not are_linked(links, source, token) or all.has(own) })
       and every label in all {
-        any link in links { link.target == token and labels.get(link.source) == label }
+        any source, own in labels { are_linked(links, source, token) and own == label }
       }
-    :unmatched => not links.any(link => link.target == token)
+    :unmatched => not links.any(link => link.target.has(token))
   }
 }

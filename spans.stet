@@ -40,7 +40,7 @@ pub fn Alignment.move_span(self, from: Span, on_cut: OnCut) -> MovedSpan fails B
 
   claim succeeds == (0 <= from.start <= from.end <= @source_size())
   claim if succeeds {
-    (result is :unmatched) == not links.any(link => from.has(link.source))
+    (result is :unmatched) == not links.any(link => overlaps(link.source, from))
   }
 
   // The caller's choice is followed exactly when a token is cut.
@@ -60,10 +60,10 @@ pub fn Alignment.move_span(self, from: Span, on_cut: OnCut) -> MovedSpan fails B
 
   // Narrowing drops only the tokens that are cut.
   claim if succeeds and result is :narrowed(_) | :vanished {
-    every link in links {
-      not from.has(link.source)
-        or is_cut(links, from, link.target)
-        or (result is :narrowed(to) and to.has(link.target))
+    every token in 0..@target_size() {
+      not is_reached(links, from, token)
+        or is_cut(links, from, token)
+        or (result is :narrowed(to) and to.has(token))
     }
   }
 
@@ -75,18 +75,23 @@ pub fn Alignment.move_span(self, from: Span, on_cut: OnCut) -> MovedSpan fails B
     fail BadSpan { span: from, size: @source_size() }
   }
 
-  own = @pairing.links.of_sources(from)
-  if own.size() == 0 { return :unmatched }
-  unshared = @pairing.links.without_shared_targets(own)
-  if unshared == own {
-    to = @pairing.links.targets(own)
+  to = @pairing.links.targets_of(from) else return :unmatched
+  room = @pairing.links.room_for(from)
+  prove if is_within(to, room) { not cuts_a_token(links, from) }
+  prove if to.start < room.start { is_cut(links, from, to.start) }
+  prove if to.end > room.end { is_cut(links, from, to.end - 1) }
+  prove cuts_a_token(links, from) == not is_within(to, room)
+  prove every token in 0..@target_size() {
+    not is_reached(links, from, token) or is_cut(links, from, token) or room.has(token)
+  }
+
+  if is_within(to, room) {
     return if @is_altered(from, to) { :altered(to) } else { :exact(to) }
   }
 
   match on_cut {
-    :widen => :widened(@pairing.links.targets(own))
-    :narrow if unshared.size() > 0 => :narrowed(@pairing.links.targets(unshared))
-    :narrow => :vanished
+    :widen => :widened(to)
+    :narrow => if @pairing.links.trimmed(room) is some(kept) { :narrowed(kept) } else { :vanished }
     :refuse => :refused
   }
 }
@@ -96,27 +101,34 @@ fn Alignment.is_altered(self, from: Span, to: Span) -> Bool {
     or @pairing.is_target_altered[to.start..to.end].has(true)
 }
 
+// The target token has text from the span.
+spec fn is_reached(links: [Link], from: Span, target: Int) -> Bool {
+  any link in links { link.target.has(target) and overlaps(link.source, from) }
+}
+
 // The target token has text from both inside and outside the span.
 spec fn is_cut(links: [Link], from: Span, target: Int) -> Bool {
-  (any inside in links { inside.target == target and from.has(inside.source) })
-    and any outside in links { outside.target == target and not from.has(outside.source) }
+  is_reached(links, from, target)
+    and any link in links { link.target.has(target) and not is_within(link.source, from) }
 }
 
 spec fn cuts_a_token(links: [Link], from: Span) -> Bool {
-  any link in links { is_cut(links, from, link.target) }
+  any target: Int { is_cut(links, from, target) }
 }
 
 spec fn loses_nothing(links: [Link], from: Span, to: Span) -> Bool {
-  every link in links { not from.has(link.source) or to.has(link.target) }
+  every link in links {
+    not overlaps(link.source, from) or is_within(link.target, to)
+  }
 }
 
 spec fn adds_nothing(links: [Link], from: Span, to: Span) -> Bool {
-  every link in links { not to.has(link.target) or from.has(link.source) }
+  every link in links {
+    not overlaps(link.target, to) or is_within(link.source, from)
+  }
 }
 
 // The first and last tokens of `to` both have text from the span.
 spec fn has_tight_edges(links: [Link], from: Span, to: Span) -> Bool {
-  to.start < to.end
-    and (any link in links { from.has(link.source) and link.target == to.start })
-    and any link in links { from.has(link.source) and link.target == to.end - 1 }
+  to.start < to.end and is_reached(links, from, to.start) and is_reached(links, from, to.end - 1)
 }

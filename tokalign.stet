@@ -6,10 +6,10 @@ import ./core/encodings
 import ./core/groups {
   are_distinct_tokens, are_in_order, is_smallest, keep_links_whole, left_over, smallest_groups,
 }
-import ./core/links { Link }
+import ./core/links { Link, are_linked }
 import ./core/pairing { Pairing, pair_tokens }
 import ./core/rules
-import ./core/span
+import ./core/span { is_within, overlaps }
 
 part spans, labels, tags
 

@@ -1,7 +1,7 @@
 // Gathers linked tokens into groups, and lists the tokens that are left over.
 
 import ./links { Link, Links }
-import ./span { Span }
+import ./span { Span, is_within }
 
 // A run of source tokens and the run of target tokens that stands for the same text.
 pub data Group { source: Span, target: Span }
@@ -20,38 +20,37 @@ pub spec fn are_in_order(groups: [Group], source_size: Int, target_size: Int) ->
     }
 }
 
-// The two tokens of each link are in one group.
+// All the tokens of each link are in one group.
 pub spec fn keep_links_whole(groups: [Group], links: [Link]) -> Bool {
   every link in links {
     any group in groups {
-      group.source.has(link.source) and group.target.has(link.target)
+      is_within(link.source, group.source) and is_within(link.target, group.target)
     }
   }
 }
 
-// A group starts with a link, and each token after that is tied to its neighbor by a token of the
-// other side, so the group can't be trimmed or cut in two without breaking a link.
+// Each of a group's tokens has a link, and any way to trim the group or cut it in two parts a link.
 pub spec fn is_smallest(group: Group, links: [Link]) -> Bool {
-  (any link in links {
-    link.source == group.source.start and link.target == group.target.start
+  (every token in group.source.start..group.source.end {
+    any link in links { link.source.has(token) }
   })
-    and (every token in group.source.start + 1..group.source.end { ties_source(links, token) })
-    and every token in group.target.start + 1..group.target.end { ties_target(links, token) }
+    and (every token in group.target.start..group.target.end {
+      any link in links { link.target.has(token) }
+    })
+    and every source in group.source.start..group.source.end + 1 {
+      every target in group.target.start..group.target.end + 1 {
+        (source == group.source.start and target == group.target.start)
+          or (source == group.source.end and target == group.target.end)
+          or parts_a_link(links, source, target)
+      }
+    }
 }
 
-pub spec fn ties_source(links: [Link], token: Int) -> Bool {
-  any i in 1..links.size {
-    links[i - 1].source == token - 1
-      and links[i].source == token
-      and links[i - 1].target == links[i].target
-  }
-}
-
-pub spec fn ties_target(links: [Link], token: Int) -> Bool {
-  any i in 1..links.size {
-    links[i - 1].target == token - 1
-      and links[i].target == token
-      and links[i - 1].source == links[i].source
+// Cutting the lists just before these two tokens would leave some of a link on each side.
+pub spec fn parts_a_link(links: [Link], source: Int, target: Int) -> Bool {
+  any link in links {
+    not (link.source.end <= source and link.target.end <= target)
+      and not (source <= link.source.start and target <= link.target.start)
   }
 }
 
@@ -65,7 +64,8 @@ pub fn smallest_groups(links: Links) -> List<Group> {
     invariant keep_links_whole(groups, links.all[..next])
     invariant if next < links.all.size {
       every group in groups {
-        group.source.end <= links.all[next].source and group.target.end <= links.all[next].target
+        group.source.end <= links.all[next].source.start
+          and group.target.end <= links.all[next].target.start
       }
     }
 
@@ -83,28 +83,26 @@ pub fn smallest_groups(links: Links) -> List<Group> {
 fn group_from(links: Links, start: Size) -> (Group, Size) {
   require start < links.all.size
   claim start < result.1 <= links.all.size
-  claim result.0.source.start == links.all[start].source
-  claim result.0.target.start == links.all[start].target
-  claim result.0.source.end == links.all[result.1 - 1].source + 1
-  claim result.0.target.end == links.all[result.1 - 1].target + 1
+  claim result.0.source.start == links.all[start].source.start
+  claim result.0.target.start == links.all[start].target.start
+  claim result.0.source.end == links.all[result.1 - 1].source.end
+  claim result.0.target.end == links.all[result.1 - 1].target.end
   claim is_smallest(result.0, links.all)
   claim if links.all.get(result.1) is some(next) {
-    result.0.source.end <= next.source and result.0.target.end <= next.target
+    result.0.source.end <= next.source.start and result.0.target.end <= next.target.start
   }
 
   first = links.all[start]
-  var last = first, end = start + 1
-  while links.all.get(end) is some(next)
-      and (next.source == last.source or next.target == last.target) {
+  var group = Group { source: first.source, target: first.target }, end = start + 1
+  while links.all.get(end) is some(next) and next.joins(links.all[end - 1]) {
+    invariant is_smallest(group, links.all)
     decreases links.all.size - end
 
-    last = next
+    (group.source.end, group.target.end) = (next.source.end, next.target.end)
     end += 1
   }
 
-  source = Span { start: first.source, end: last.source + 1 }
-  target = Span { start: first.target, end: last.target + 1 }
-  (Group { source, target }, end)
+  (group, end)
 }
 
 pub spec fn are_distinct_tokens(tokens: [Size], size: Int) -> Bool {

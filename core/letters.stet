@@ -70,14 +70,8 @@ fn Letters.add(edit self, code: u32, owners: Span) {
   @owners.push(owners)
 }
 
-// If a cut character becomes several letters, as a Korean syllable does, the later ones go to the
-// last owner alone. That keeps the letters in the order of their tokens.
 fn Letters.add_text(edit self, text: Str, owners: Span) {
-  var start = owners.start
-  for char in text.chars {
-    @add(u32(Int(char)), Span { start, end: owners.end })
-    start = owners.end - 1
-  }
+  for char in text.chars { @add(u32(Int(char)), owners) }
 }
 
 // Returns the longest start of `bytes` that's text.

@@ -1,59 +1,74 @@
 // Records which source tokens share text with which target tokens. Groups, spans and labels are
 // all worked out from this.
 
-import ./span { Span }
+import ./span { Span, is_within, overlaps }
 
-pub data Link { source: Size, target: Size }
+// Each of the `source` tokens shares text with each of the `target` tokens. That's usually one on
+// each side, but a character may be cut into several.
+pub data Link { source: Span, target: Span }
 
 pub type Links {
   pub readonly source_size: Size,
   pub readonly target_size: Size,
   pub readonly all: List<Link>,
 }
-  claim every link in @all { link.source < @source_size and link.target < @target_size }
-  claim never_cross(@all)
-  claim every i in 1..@all.size { may_follow(@all[i - 1], @all[i]) }
+  claim every link in @all { link.fits(@source_size, @target_size) }
+  claim never_go_back(@all)
+  claim every i in 1..@all.size { leaves_no_hole(@all[i - 1], @all[i]) }
 
-pub spec fn never_cross(links: [Link]) -> Bool {
+// Whether the link has tokens on both sides, and all of them exist.
+pub fn Link.fits(self, source_size: Size, target_size: Size) -> Bool {
+  0 <= @source.start < @source.end <= source_size
+    and 0 <= @target.start < @target.end <= target_size
+}
+
+// Whether none of this link's four edges is before the same edge of `earlier`.
+pub fn Link.follows(self, earlier: Link) -> Bool {
+  earlier.source.start <= @source.start
+    and earlier.source.end <= @source.end
+    and earlier.target.start <= @target.start
+    and earlier.target.end <= @target.end
+}
+
+// Whether this link has to be in the same group as the one before it.
+pub fn Link.joins(self, last: Link) -> Bool {
+  @source.start < last.source.end or @target.start < last.target.end
+}
+
+pub spec fn never_go_back(links: [Link]) -> Bool {
   every j in 0..links.size {
-    every i in 0..j {
-      links[i].source <= links[j].source and links[i].target <= links[j].target
-    }
+    every i in 0..j { links[j].follows(links[i]) }
   }
 }
 
-// The next link has two new tokens, or else keeps one token and moves one along on the other side.
-pub spec fn may_follow(last: Link, next: Link) -> Bool {
-  (next.source > last.source and next.target > last.target)
-    or (next.source == last.source and next.target == last.target + 1)
-    or (next.target == last.target and next.source == last.source + 1)
+pub spec fn leaves_no_hole(last: Link, next: Link) -> Bool {
+  not next.joins(last)
+    or (next.source.start <= last.source.end and next.target.start <= last.target.end)
 }
 
 pub fn Links.new(source_size: Size, target_size: Size) -> Links {
   Links { source_size, target_size, all: [] }
 }
 
-// Links two tokens, neither of which may come before the last ones that were linked. A token that's
-// linked to two others is linked to those between them too, such as an ignored hyphen, so that a
-// group has no holes.
-pub fn Links.add(edit self, source: Size, target: Size) {
-  require source < @source_size, target < @target_size
-  require if @all.last() is some(last) { last.source <= source and last.target <= target }
-  claim @all.starts_with(old @all) and @all.last() == Link { source, target }
+// If the link joins the last one, it takes in any tokens between them, such as an ignored hyphen,
+// so that a group has no holes.
+pub fn Links.add(edit self, link: Link) {
+  require link.fits(@source_size, @target_size)
+  require if @all.last() is some(last) { link.follows(last) }
+  claim @all.starts_with(old @all)
+  claim @all.last() is some(added)
+    and is_within(link.source, added.source)
+    and is_within(link.target, added.target)
   claim @source_size == old @source_size and @target_size == old @target_size
 
-  if @all.last() is some(last) and (last.source == source or last.target == target) {
-    var link = last
-    while link.source < source or link.target < target {
-      invariant @all.last() == link and (link.source == source or link.target == target)
-      decreases source - link.source + target - link.target
-
-      if link.source < source { link.source += 1 } else { link.target += 1 }
-      @all.push(link)
-    }
-  } else {
-    @all.push(Link { source, target })
+  var filled = link
+  if @all.last() is some(last) and link.joins(last) {
+    if is_within(link.source, last.source) and is_within(link.target, last.target) { return }
+    filled.source.start = min(link.source.start, last.source.end)
+    filled.target.start = min(link.target.start, last.target.end)
   }
+
+  @all.push(filled)
 }
 
 // The same links, with the source and the target changing places.
@@ -71,56 +86,99 @@ pub fn Links.flipped(self) -> Links {
   }
 }
 
-// The rest deal in spans of `all`, which they find by binary search.
+// The rest find their links by binary search.
 
-// The links of these source tokens.
-pub fn Links.of_sources(self, sources: Span) -> Span {
-  require sources.start <= sources.end
-  claim 0 <= result.start <= result.end <= @all.size
-  claim every at, link in @all { result.has(at) == sources.has(link.source) }
+// The target tokens from the first that's linked to one of `sources` to the last.
+pub fn Links.targets_of(self, sources: Span) -> Span? {
+  claim (result is none) == not @all.any(link => overlaps(link.source, sources))
+  claim if result is some(targets) {
+    (every link in @all {
+      not overlaps(link.source, sources) or is_within(link.target, targets)
+    })
+      and @all.any(link => overlaps(link.source, sources) and link.target.start == targets.start)
+      and @all.any(link => overlaps(link.source, sources) and link.target.end == targets.end)
+  }
 
+  first = @all.partition_point(link => link.source.end <= sources.start)
+  end = @all.partition_point(link => link.source.start < sources.end)
+  if sources.start >= sources.end or first >= end { return none }
+  Span { start: @all[first].target.start, end: @all[end - 1].target.end }
+}
+
+// The target tokens that come after all those of the earlier source tokens, and before all those of
+// the later ones. If there are none, the result may be backward.
+pub fn Links.room_for(self, sources: Span) -> Span {
+  claim 0 <= result.start and result.end <= @target_size
+  claim every link in @all {
+    (link.source.start >= sources.start or link.target.end <= result.start)
+      and (link.source.end <= sources.end or link.target.start >= result.end)
+  }
+
+  claim result.start == 0
+    or @all.any(link => link.source.start < sources.start and link.target.end == result.start)
+  claim result.end == @target_size
+    or @all.any(link => link.source.end > sources.end and link.target.start == result.end)
+
+  before = @all.get(@all.partition_point(link => link.source.start < sources.start) - 1)
+  after = @all.get(@all.partition_point(link => link.source.end <= sources.end))
   Span {
-    start: @all.partition_point(link => link.source < sources.start),
-    end: @all.partition_point(link => link.source < sources.end),
+    start: before.map(link => link.target.end) else 0,
+    end: after.map(link => link.target.start) else @target_size,
   }
 }
 
-// Those of the `chosen` links whose target has no link outside them.
-pub fn Links.without_shared_targets(self, chosen: Span) -> Span {
-  require 0 <= chosen.start < chosen.end <= @all.size
-  claim chosen.start <= result.start <= result.end <= chosen.end
-  claim every at in chosen.start..chosen.end {
-    result.has(at)
-      == ((chosen.start == 0 or @all[chosen.start - 1].target != @all[at].target)
-        and (chosen.end == @all.size or @all[chosen.end].target != @all[at].target))
+// What's left of `targets` without the tokens at its edges that have no link.
+pub fn Links.trimmed(self, targets: Span) -> Span? {
+  claim (result is none) == not @all.any(link => overlaps(link.target, targets))
+  claim if result is some(kept) {
+    kept.start < kept.end
+      and is_within(kept, targets)
+      and @all.any(link => link.target.has(kept.start))
+      and @all.any(link => link.target.has(kept.end - 1))
+      and every link in @all {
+        not overlaps(link.target, targets)
+          or (kept.start <= max(link.target.start, targets.start)
+            and min(link.target.end, targets.end) <= kept.end)
+      }
   }
 
-  var start = chosen.start, end = chosen.end
-  if @all.get(chosen.start - 1) is some(before) {
-    start = min(@all.partition_point(link => link.target <= before.target), chosen.end)
-  }
-
-  if @all.get(chosen.end) is some(after) {
-    end = max(@all.partition_point(link => link.target < after.target), start)
-  }
-
-  Span { start, end }
-}
-
-// The target tokens from the first of the `chosen` links to the last.
-pub fn Links.targets(self, chosen: Span) -> Span {
-  require 0 <= chosen.start < chosen.end <= @all.size
-
-  Span { start: @all[chosen.start].target, end: @all[chosen.end - 1].target + 1 }
-}
-
-// The links of one target token.
-pub fn Links.of_target(self, target: Size) -> Span {
-  claim 0 <= result.start <= result.end <= @all.size
-  claim every at, link in @all { result.has(at) == (link.target == target) }
-
+  first = @all.partition_point(link => link.target.end <= targets.start)
+  end = @all.partition_point(link => link.target.start < targets.end)
+  if targets.start >= targets.end or first >= end { return none }
   Span {
-    start: @all.partition_point(link => link.target < target),
-    end: @all.partition_point(link => link.target <= target),
+    start: max(@all[first].target.start, targets.start),
+    end: min(@all[end - 1].target.end, targets.end),
   }
+}
+
+// The source tokens that are linked to one target token.
+pub fn Links.sources_of(self, target: Size) -> Span? {
+  claim (result is none) == not @all.any(link => link.target.has(target))
+  claim if result is some(sources) {
+    0 <= sources.start < sources.end <= @source_size and every source in 0..@source_size {
+      sources.has(source) == are_linked(@all, source, target)
+    }
+  }
+
+  first = @all.partition_point(link => link.target.end <= target)
+  end = @all.partition_point(link => link.target.start <= target)
+  if first >= end { return none }
+  proof sources_have_no_holes(self, target, first, end - 1)
+  Span { start: @all[first].source.start, end: @all[end - 1].source.end }
+}
+
+pub spec fn are_linked(links: [Link], source: Int, target: Int) -> Bool {
+  any link in links { link.source.has(source) and link.target.has(target) }
+}
+
+proof fn sources_have_no_holes(links: Links, target: Int, first: Int, last: Int) {
+  require 0 <= first <= last < links.all.size
+  require links.all[first].target.has(target), links.all[last].target.has(target)
+  claim every source in links.all[first].source.start..links.all[last].source.end {
+    are_linked(links.all, source, target)
+  }
+
+  decreases last - first
+
+  if first < last { sources_have_no_holes(links, target, first, last - 1) }
 }

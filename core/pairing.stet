@@ -1,7 +1,7 @@
 // Goes from matched letters back to tokens.
 
 import ./letters { Letters, letters_of, unknown }
-import ./links { Links }
+import ./links { Link, Links }
 import ./matching { matching_runs }
 import ./rules { Rules }
 import ./runs { Region }
@@ -27,11 +27,10 @@ pub fn pair_tokens(source: [Text], target: [Text], rules: Rules) -> Pairing {
     is_source_matched[run.source..][..run.size].fill(true)
     is_target_matched[run.target..][..run.size].fill(true)
     for offset in 0..run.size {
-      link_all(
-        edit links,
-        source_letters.owners[run.source + offset],
-        target_letters.owners[run.target + offset],
-      )
+      links.add(Link {
+        source: source_letters.owners[run.source + offset],
+        target: target_letters.owners[run.target + offset],
+      })
     }
   }
 
@@ -57,9 +56,12 @@ fn link_unknowns(edit links: Links, source: Letters, target: Letters, gap: Regio
   // swallow all that the other list has left.
   is_enclosed = gap.follows_run and gap.precedes_run
   if sources.size == targets.size {
-    for at, tokens in sources { link_all(edit links, tokens, targets[at]) }
+    for at, tokens in sources { links.add(Link { source: tokens, target: targets[at] }) }
   } else if is_enclosed or known_count == 1 {
-    link_all(edit links, covering(sources), covering(targets))
+    // These two make one group. Linking every pair would give every token all of the labels, which
+    // in a long passage would take memory in proportion to its size squared.
+    links.add(Link { source: covering(sources), target: targets[0] })
+    links.add(Link { source: sources[sources.size - 1], target: covering(targets) })
   }
 }
 
@@ -69,13 +71,6 @@ fn is_all_unknown(letters: Letters, gap: Span) -> Bool {
 
 fn covering(spans: [Span]) -> Span {
   Span { start: spans[0].start, end: spans[spans.size - 1].end }
-}
-
-// Ties all of these tokens into one group.
-fn link_all(edit links: Links, source: Span, target: Span) {
-  links.add(source.start, target.start)
-  links.add(source.end - 1, target.start)
-  links.add(source.end - 1, target.end - 1)
 }
 
 fn altered_tokens(letters: Letters, is_matched: [Bool], token_count: Size) -> List<Bool> {

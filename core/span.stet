@@ -8,3 +8,14 @@ pub fn Span.has(self, index: Int) -> Bool {
 }
 
 pub fn Span.size(self) -> Int { @end - @start }
+
+// Whether some item is in both.
+pub fn overlaps(a: Span, b: Span) -> Bool {
+  claim result == (max(a.start, b.start) < min(a.end, b.end))
+
+  a.start < a.end and b.start < b.end and a.start < b.end and b.start < a.end
+}
+
+pub fn is_within(inner: Span, outer: Span) -> Bool {
+  outer.start <= inner.start and inner.end <= outer.end
+}

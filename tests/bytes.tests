@@ -1,4 +1,4 @@
-import tokalign { Markup, Rules, align }
+import tokalign { Markup, MovedLabel, Rules, align }
 import ./helpers { aligned, described, span }
 
 fn gpt2() -> Rules { Rules { target: Markup.byte_level(), ignore_accents: false } }
@@ -21,6 +21,34 @@ test "a span that ends inside a character is never exact" {
   rules = Rules { source: Markup.byte_level(), target: Markup.byte_level() }
   alignment = aligned("ðŁĺ Ģ", "ðŁ ĺĢ", rules)
   expect alignment.move_span(each(span(0, 1), span(1, 2)), :refuse) == :refused
+  expect alignment.move_span(span(0, 2), :refuse) == :exact(span(0, 2))
+}
+
+test "each letter of a cut character comes from all of its tokens" {
+  ligature = aligned("f i", "<0xEF> <0xAC> <0x81>", llama())
+  expect ligature.move_labels([1, 2]).labels == List.filled(3, MovedLabel<Int>.conflict([1, 2]))
+  expect ligature.move_span(span(1, 2), :narrow) == :vanished
+  expect ligature.move_span(span(0, 1), :widen) == :widened(span(0, 3))
+
+  back = ligature.flipped()
+  expect back.move_labels([1, 2, 3]).labels == [:conflict([1, 2, 3]), :conflict([1, 2, 3])]
+  expect back.move_span(span(2, 3), :narrow) == :vanished
+  expect back.move_span(span(1, 1), :widen) == :unmatched
+}
+
+test "a cut character that's partly matched is altered throughout, and stays in one group" {
+  expect aligned("하", "<0xED> <0x95> <0x9C>", llama()).move_labels([1]).labels
+    == [:altered(1), :altered(1), :altered(1)]
+  expect described("a ᅡᆫ", "aí ķľ", gpt2()) == "a+ᅡᆫ=aí+ķľ"
+}
+
+test "cut characters that are only the same by the rules can't be taken apart" {
+  rules = Rules { source: Markup.sentence_piece(), target: Markup.byte_level() }
+  alignment = aligned("<0xC3> <0x89>", "Ã ©", rules)  // É and é
+  expect alignment.move_labels([1, 2]).labels == [:conflict([1, 2]), :conflict([1, 2])]
+  expect alignment.move_labels([1, 1]).labels == [:exact(1), :exact(1)]
+  expect alignment.move_span(each(span(0, 1), span(1, 2)), :narrow) == :vanished
+  expect alignment.move_span(each(span(0, 1), span(1, 2)), :widen) == :widened(span(0, 2))
   expect alignment.move_span(span(0, 2), :refuse) == :exact(span(0, 2))
 }
 
