@@ -70,7 +70,7 @@ fn entities_in(tags: [Text]) -> List<(Str, Span)> {
         and last.1.end == token {
       last.1.end += 1
     } else {
-      entities.push((kind, Span { start: token, end: token + 1 }))
+      entities.push((kind, single(token)))
     }
   }
 

@@ -9,7 +9,7 @@ import ./core/groups {
 import ./core/links { Link, are_linked }
 import ./core/pairing { Pairing, pair_tokens }
 import ./core/rules
-import ./core/span { is_within, overlaps }
+import ./core/span { is_within, overlaps, single }
 
 part spans, labels, tags
 

@@ -20,13 +20,17 @@ pub spec fn are_in_order(groups: [Group], source_size: Int, target_size: Int) ->
     }
 }
 
-// All the tokens of each link are in one group.
+// All the tokens of each link are in one group, as are all the links of one character.
 pub spec fn keep_links_whole(groups: [Group], links: [Link]) -> Bool {
-  every link in links {
+  every at, link in links {
     any group in groups {
-      is_within(link.source, group.source) and is_within(link.target, group.target)
+      holds(group, link) and (at == 0 or not link.is_mid_char or holds(group, links[at - 1]))
     }
   }
+}
+
+pub spec fn holds(group: Group, link: Link) -> Bool {
+  is_within(link.source, group.source) and is_within(link.target, group.target)
 }
 
 // Each of a group's tokens has a link, and any way to trim the group or cut it in two parts a link.
@@ -46,11 +50,13 @@ pub spec fn is_smallest(group: Group, links: [Link]) -> Bool {
     }
 }
 
-// Cutting the lists just before these two tokens would leave some of a link on each side.
+// Cutting the lists just before these two tokens would leave some of a link, or of a character's
+// bytes, on each side.
 pub spec fn parts_a_link(links: [Link], source: Int, target: Int) -> Bool {
   any link in links {
-    not (link.source.end <= source and link.target.end <= target)
-      and not (source <= link.source.start and target <= link.target.start)
+    (link.is_mid_char and source == link.source.start and target == link.target.start)
+      or (not (link.source.end <= source and link.target.end <= target)
+        and not (source <= link.source.start and target <= link.target.start))
   }
 }
 
@@ -63,7 +69,7 @@ pub fn smallest_groups(links: Links) -> List<Group> {
   while next < links.all.size {
     invariant keep_links_whole(groups, links.all[..next])
     invariant if next < links.all.size {
-      every group in groups {
+      (next == 0 or not links.all[next].is_mid_char) and every group in groups {
         group.source.end <= links.all[next].source.start
           and group.target.end <= links.all[next].target.start
       }
@@ -89,7 +95,9 @@ fn group_from(links: Links, start: Size) -> (Group, Size) {
   claim result.0.target.end == links.all[result.1 - 1].target.end
   claim is_smallest(result.0, links.all)
   claim if links.all.get(result.1) is some(next) {
-    result.0.source.end <= next.source.start and result.0.target.end <= next.target.start
+    result.0.source.end <= next.source.start
+      and result.0.target.end <= next.target.start
+      and not next.is_mid_char
   }
 
   first = links.all[start]

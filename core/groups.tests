@@ -1,8 +1,11 @@
-fn one(token: Size) -> Span { Span { start: token, end: token + 1 } }
+import ./span { single }
 
 fn groups_of(pairs: [(Size, Size)]) -> List<(Int, Int, Int, Int)> {
   var links = Links.new(9, 9)
-  for (source, target) in pairs { links.add(Link { source: one(source), target: one(target) }) }
+  for (source, target) in pairs {
+    links.add(Link { source: single(source), target: single(target) })
+  }
+
   smallest_groups(links)
     .map(group => (group.source.start, group.source.end, group.target.start, group.target.end))
 }

@@ -3,10 +3,19 @@
 
 import unicode
 import ./rules { Markup, Rules }
-import ./span { Span }
+import ./span { Span, single }
 
 // A letter's owners are one token, unless a tokenizer that works on bytes has cut its character.
-pub data Letters { codes: List<u32> = [], owners: List<Span> = [] }
+pub data Letters {
+  codes: List<u32> = [],
+  owners: List<Span> = [],
+  // By the place of each one's first letter.
+  cut_chars: Map<Size, CutChar> = Map(),
+}
+
+// A character whose bytes are in several tokens. It may make several letters, as a Korean syllable
+// does, and each of those is owned by all of its tokens.
+pub data CutChar { char: Char, letter_count: Size, byte_owners: List<Size> }
 
 // A letter's code is its code point. A byte that's no part of a character has this added to it.
 const first_stray_byte: u32 = 0x11_0000
@@ -23,7 +32,7 @@ pub fn letters_of(tokens: [Text], markup: Markup, rules: Rules) -> Letters {
 
   var letters = Letters {}, at = 0
   for token, end in ends {
-    own = Span { start: token, end: token + 1 }
+    own = single(token)
     while at < end {
       decreases bytes.size - at
 
@@ -32,8 +41,9 @@ pub fn letters_of(tokens: [Text], markup: Markup, rules: Rules) -> Letters {
         letters.add_text(normalized(whole, rules), own)
         at += whole.size
       } else if bytes.decode_char(at) is some((char, size)) {
-        last = ends.partition_point(other => other < at + size)
-        letters.add_text(normalized("{char}", rules), Span { start: token, end: last + 1 })
+        byte_owners =
+          List.filled_by(size, byte => Size(ends.partition_point(other => other <= at + byte)))
+        letters.add_cut_char(char, byte_owners, rules)
         at += size
       } else {
         is_unknown = markup.unknown_tokens.has(tokens[token])
@@ -72,6 +82,15 @@ fn Letters.add(edit self, code: u32, owners: Span) {
 
 fn Letters.add_text(edit self, text: Str, owners: Span) {
   for char in text.chars { @add(u32(Int(char)), owners) }
+}
+
+fn Letters.add_cut_char(edit self, char: Char, take byte_owners: List<Size>, rules: Rules) {
+  first = @codes.size
+  owners = Span { start: byte_owners[0], end: byte_owners[byte_owners.size - 1] + 1 }
+  @add_text(normalized("{char}", rules), owners)
+  if @codes.size > first {
+    @cut_chars[first] = CutChar { char, letter_count: @codes.size - first, byte_owners }
+  }
 }
 
 // Returns the longest start of `bytes` that's text.

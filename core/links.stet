@@ -5,7 +5,12 @@ import ./span { Span, is_within, overlaps }
 
 // Each of the `source` tokens shares text with each of the `target` tokens. That's usually one on
 // each side, but a character may be cut into several.
-pub data Link { source: Span, target: Span }
+pub data Link {
+  source: Span,
+  target: Span,
+  // Whether it begins in the middle of a character, whose earlier bytes are in the link before it.
+  is_mid_char: Bool = false,
+}
 
 pub type Links {
   pub readonly source_size: Size,
@@ -32,7 +37,7 @@ pub fn Link.follows(self, earlier: Link) -> Bool {
 
 // Whether this link has to be in the same group as the one before it.
 pub fn Link.joins(self, last: Link) -> Bool {
-  @source.start < last.source.end or @target.start < last.target.end
+  @is_mid_char or @source.start < last.source.end or @target.start < last.target.end
 }
 
 pub spec fn never_go_back(links: [Link]) -> Bool {
@@ -76,13 +81,13 @@ pub fn Links.flipped(self) -> Links {
   claim result.source_size == @target_size and result.target_size == @source_size
   claim result.all.size == @all.size
   claim every at, link in @all {
-    result.all[at] == Link { source: link.target, target: link.source }
+    result.all[at] == Link { ..link, source: link.target, target: link.source }
   }
 
   Links {
     source_size: @target_size,
     target_size: @source_size,
-    all: @all.map(link => Link { source: link.target, target: link.source }),
+    all: @all.map(link => Link { ..link, source: link.target, target: link.source }),
   }
 }
 

@@ -25,7 +25,7 @@ type Search = rare(Size) | nearest(Size)
 // The most trustworthy come first. Each is used on the large regions that those before it leave.
 const all_searches: List<Search> = [:rare(20), :nearest(20), :rare(8), :nearest(8)]
 
-// Returns runs of equal letters, in order in both texts.
+// Returns runs of equal letters, in order in both texts. None begins just where the last one ends.
 pub fn matching_runs(source: Letters, target: Letters) -> List<Run> {
   if source.codes == target.codes {
     return [Run { source: 0, target: 0, size: source.codes.size }]
@@ -34,6 +34,22 @@ pub fn matching_runs(source: Letters, target: Letters) -> List<Run> {
   whole = Region.whole(source.codes.size, target.codes.size)
   var runs = List<Run>()
   add_runs(edit runs, source, target, whole, all_searches)
+  joined(runs)
+}
+
+// An anchor's margins are matched apart from its middle, which may split a character's letters.
+fn joined(pieces: [Run]) -> List<Run> {
+  var runs = List<Run>()
+  for piece in pieces {
+    if edit runs.last() is some(last)
+        and last.source + last.size == piece.source
+        and last.target + last.size == piece.target {
+      last.size += piece.size
+    } else {
+      runs.push(piece)
+    }
+  }
+
   runs
 }
 

@@ -4,8 +4,8 @@ import ./letters { Letters, letters_of, unknown }
 import ./links { Link, Links }
 import ./matching { matching_runs }
 import ./rules { Rules }
-import ./runs { Region }
-import ./span { Span }
+import ./runs { Region, Run }
+import ./span { Span, single }
 
 // A token is altered if it has a letter that the other list lacks, or its text is unknown.
 pub data Pairing { links: Links, is_source_altered: List<Bool>, is_target_altered: List<Bool> }
@@ -26,12 +26,7 @@ pub fn pair_tokens(source: [Text], target: [Text], rules: Rules) -> Pairing {
 
     is_source_matched[run.source..][..run.size].fill(true)
     is_target_matched[run.target..][..run.size].fill(true)
-    for offset in 0..run.size {
-      links.add(Link {
-        source: source_letters.owners[run.source + offset],
-        target: target_letters.owners[run.target + offset],
-      })
-    }
+    link_run(edit links, source_letters, target_letters, run)
   }
 
   link_unknowns(edit links, source_letters, target_letters, rest)
@@ -40,6 +35,36 @@ pub fn pair_tokens(source: [Text], target: [Text], rules: Rules) -> Pairing {
     links,
     is_source_altered: altered_tokens(source_letters, is_source_matched, source.size),
     is_target_altered: altered_tokens(target_letters, is_target_matched, target.size),
+  }
+}
+
+fn link_run(edit links: Links, source: Letters, target: Letters, run: Run) {
+  var last: Link? = none
+  for offset in 0..run.size {
+    (i, j) = (run.source + offset, run.target + offset)
+    link = Link { source: source.owners[i], target: target.owners[j] }
+    if link == last { continue }
+    last = link
+
+    // Bytes only correspond if they're of the very same character, and all of it is matched.
+    if source.cut_chars.get(i) is some(source_char)
+        and target.cut_chars.get(j) is some(target_char)
+        and source_char.char == target_char.char
+        and offset + source_char.letter_count <= run.size {
+      link_bytes(edit links, source_char.byte_owners, target_char.byte_owners)
+    } else {
+      links.add(link)
+    }
+  }
+}
+
+fn link_bytes(edit links: Links, source_owners: [Size], target_owners: [Size]) {
+  for byte, source in source_owners {
+    links.add(Link {
+      source: single(source),
+      target: single(target_owners[byte]),
+      is_mid_char: byte > 0,
+    })
   }
 }
 

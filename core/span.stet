@@ -9,6 +9,8 @@ pub fn Span.has(self, index: Int) -> Bool {
 
 pub fn Span.size(self) -> Int { @end - @start }
 
+pub fn single(index: Size) -> Span { Span { start: index, end: index + 1 } }
+
 // Whether some item is in both.
 pub fn overlaps(a: Span, b: Span) -> Bool {
   claim result == (max(a.start, b.start) < min(a.end, b.end))

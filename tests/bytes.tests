@@ -1,4 +1,4 @@
-import tokalign { Markup, MovedLabel, Rules, align }
+import tokalign { Group, Markup, MovedLabel, OnCut, Rules, align }
 import ./helpers { aligned, described, span }
 
 fn gpt2() -> Rules { Rules { target: Markup.byte_level(), ignore_accents: false } }
@@ -17,11 +17,49 @@ test "tokens that share a character are in one group" {
     == "한=<0xED>+<0x95>+<0x9C> a=▁a >▁"
 }
 
-test "a span that ends inside a character is never exact" {
+test "a span that ends inside the target's piece of a character is never exact" {
   rules = Rules { source: Markup.byte_level(), target: Markup.byte_level() }
   alignment = aligned("ðŁĺ Ģ", "ðŁ ĺĢ", rules)
   expect alignment.move_span(each(span(0, 1), span(1, 2)), :refuse) == :refused
   expect alignment.move_span(span(0, 2), :refuse) == :exact(span(0, 2))
+}
+
+fn gpt2_to_llama() -> Rules {
+  Rules { source: Markup.byte_level(), target: Markup.sentence_piece() }
+}
+
+test "where both lists cut a character, each byte keeps its own label and place" {
+  alignment = aligned("ðŁĺ Ģ", "<0xF0> <0x9F> <0x98> <0x80>", gpt2_to_llama())
+  expect alignment.move_labels([1, 2]).labels == [:exact(1), :exact(1), :exact(1), :exact(2)]
+  expect alignment.move_span(span(1, 2), each(OnCut.all)) == :exact(span(3, 4))
+  expect alignment.groups == [Group { source: span(0, 2), target: span(0, 4) }]
+
+  back = alignment.flipped()
+  expect back.move_labels([1, 2, 3, 4]).labels == [:conflict([1, 2, 3]), :exact(4)]
+  expect back.move_span(span(2, 4), :narrow) == :narrowed(span(1, 2))
+  expect back.move_span(span(2, 4), :widen) == :widened(span(0, 2))
+  expect back.groups.size == 1
+}
+
+test "a token with no text between a character's bytes joins the next byte" {
+  moved = aligned("Ã <s> ©", "<0xC3> <0xA9>", gpt2_to_llama()).move_labels([1, 2, 3])
+  expect moved.labels == [:exact(1), :conflict([2, 3])] and moved.lost == []
+}
+
+test "the bytes of a character that's only partly matched aren't paired" {
+  // The two ß's are out of step by one s.
+  alignment = aligned("Ã Ł s", "s <0xC3> <0x9F>", gpt2_to_llama())
+  expect alignment.move_labels([1, 2, 3]).labels
+    == [:conflict([1, 2]), :conflict([1, 2, 3]), :conflict([1, 2, 3])]
+}
+
+test "bytes are paired all through a long text that differs somewhere" {
+  syllables = List.filled_by(200, at => Char.of(u32(0xac01 + 28 * at)) else '?')
+  pieces = syllables.flat_map(char => "{char}".bytes.map(byte => "<0x{byte.hex(2)}>"))
+  rules = Rules { source: Markup.sentence_piece(), target: Markup.sentence_piece() }
+  labels = List.filled_by(pieces.size, token => token)
+  moved = align(pieces, pieces + ["7"], rules).move_labels(labels)
+  expect moved.misfits() == [pieces.size]
 }
 
 test "each letter of a cut character comes from all of its tokens" {
