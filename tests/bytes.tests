@@ -1,5 +1,6 @@
 import tokalign { Group, Markup, MovedLabel, OnCut, Rules, align }
 import ./helpers { aligned, described, span }
+import ./tokenizers { alphabet }
 
 fn gpt2() -> Rules { Rules { target: Markup.byte_level(), ignore_accents: false } }
 
@@ -105,18 +106,6 @@ test "every token with a byte of an extra character is altered" {
 test "a token that only looks like a byte is text" {
   word = each("<0x4>", "<0xZZ>", "<0x414>", "<0x41")
   expect aligned(word, word, llama()).is_same_text()
-}
-
-// GPT-2's table, built as its own encoder builds it.
-fn alphabet() -> List<Char> {
-  var chars = List<Char>(), next: u32 = 256
-  for byte in 0..256 {
-    is_printable = 33 <= byte <= 126 or 161 <= byte <= 172 or 174 <= byte <= 255
-    chars.push(Char.of(if is_printable { u32(byte) } else { next }) else '?')
-    if not is_printable { next += 1 }
-  }
-
-  chars
 }
 
 test "any text lines up with its bytes, however they're cut" (chars: List<Char>, cuts: List<Bool>) {
