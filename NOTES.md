@@ -28,7 +28,7 @@
 - If passages were reordered, the longer is matched and the other is unmatched. If an excerpt fits
   two places equally well, it gets the first.
 - Composed and decomposed accents are always the same text. The order of several marks on one letter
-  is only put right within a token.
+  is only put right within a token, and is left as it's written if that makes the two texts the same.
 - Unknown tokens take the other list's tokens in their place one for one if the counts agree, and
   otherwise as one group. At either end of the text, where a list may have been cut short, they
   stay unmatched unless the counts agree or the other list has just one token there.

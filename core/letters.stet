@@ -23,7 +23,32 @@ const first_stray_byte: u32 = 0x11_0000
 // An unknown token is one letter, with this code.
 pub const unknown: u32 = 0x11_0100
 
-pub fn letters_of(tokens: [Text], markup: Markup, rules: Rules) -> Letters {
+// Unicode has a standard order for the marks on one letter, but a text needn't follow it.
+pub type MarkOrder = standard | as_written
+
+// Returns the source's letters and the target's.
+pub fn letters_of_both(source: [Text], target: [Text], rules: Rules) -> (Letters, Letters) {
+  standard = (letters_of(source, rules.source, rules), letters_of(target, rules.target, rules))
+  if not may_differ_only_in_order(standard.0.codes, standard.1.codes) { return standard }
+
+  // Marks are only put in order within a token, so that alone can make two cuts of one text differ.
+  written = (
+    letters_of(source, rules.source, rules, :as_written),
+    letters_of(target, rules.target, rules, :as_written),
+  )
+  if written.0.codes == written.1.codes { written } else { standard }
+}
+
+fn may_differ_only_in_order(first: [u32], second: [u32]) -> Bool {
+  first != second and first.sum(code => Int(code)) == second.sum(code => Int(code))
+}
+
+pub fn letters_of(
+  tokens: [Text],
+  markup: Markup,
+  rules: Rules,
+  marks: MarkOrder = :standard,
+) -> Letters {
   var bytes = List<u8>(), ends = List<Size>()
   for token in tokens {
     add_token_bytes(edit bytes, token, markup)
@@ -38,7 +63,13 @@ pub fn letters_of(tokens: [Text], markup: Markup, rules: Rules) -> Letters {
 
       whole = whole_chars(bytes[at..end])
       if not whole.is_empty() {
-        letters.add_text(normalized(whole, rules), own)
+        match marks {
+          :standard => letters.add_text(normalized(whole, rules), own)
+          :as_written => for char in whole.chars {
+            letters.add_text(normalized("{char}", rules), own)
+          }
+        }
+
         at += whole.size
       } else if bytes.decode_char(at) is some((char, size)) {
         byte_owners =

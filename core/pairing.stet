@@ -1,6 +1,6 @@
 // Goes from matched letters back to tokens.
 
-import ./letters { Letters, letters_of, unknown }
+import ./letters { Letters, letters_of_both, unknown }
 import ./links { Link, Links }
 import ./matching { matching_runs }
 import ./rules { Rules }
@@ -14,8 +14,7 @@ pub data Pairing { links: Links, is_source_altered: List<Bool>, is_target_altere
 pub fn pair_tokens(source: [Text], target: [Text], rules: Rules) -> Pairing {
   claim result.links.source_size == source.size and result.links.target_size == target.size
 
-  source_letters = letters_of(source, rules.source, rules)
-  target_letters = letters_of(target, rules.target, rules)
+  (source_letters, target_letters) = letters_of_both(source, target, rules)
   var links = Links.new(source.size, target.size)
   var is_source_matched = List.filled(source_letters.codes.size, false)
   var is_target_matched = List.filled(target_letters.codes.size, false)

@@ -1,5 +1,7 @@
+import random
 import tokalign { Markup, Rules, align }
 import ./helpers { Piece, Shared, aligned, bert, cut_up, described, joined, two_cuts }
+import ./tokenizers { Tokenizer }
 
 test "a contraction lines up with its three lowercase pieces" {
   expect described("I Don't know", "[CLS] i don ##' ##t know [SEP]", bert())
@@ -59,6 +61,42 @@ test "two cuts of one text have a group for each edge that they share" (text: Li
   expect alignment.groups.all(group => joined(source, group.source) == joined(target, group.target))
   expect alignment.unmatched_source == [] and alignment.unmatched_target == []
   expect alignment.is_same_text()
+}
+
+test "a text lines up with itself even if its marks aren't in the standard order" {
+  rules = Rules { ignore_accents: false }
+  (beh, shadda, fatha) = ("\u{628}", "\u{651}", "\u{64e}")
+  expect aligned("{beh}{shadda}{fatha}", "{beh} {shadda} {fatha}", rules).is_same_text()
+  expect aligned("{beh}{shadda}{fatha}", "{beh}{fatha}{shadda}", rules).is_same_text()
+}
+
+test "letters in another order leave the marks in the standard one" {
+  alignment = aligned("a\u{301}\u{323} on", "a\u{323}\u{301} no", Rules { ignore_accents: false })
+  expect alignment.move_labels([1, 2]).labels[0] == :exact(1) and not alignment.is_same_text()
+}
+
+// These change under some rule, or when they're next to each other.
+const tricky_chars = "aΣßİé™ﬁ ’-한😀\u{301}\u{323}\u{345}\u{64e}\u{651}\u{302e}\u{ad}".char_list()
+
+test "any two cuts of any text line up completely, by any rules" (
+  seed: u64,
+  others: List<Char>,
+  drawn: Rules,
+) {
+  var rng = random.new(seed), text = ""
+  for _ in 0..rng.below(12) {
+    stock = if others.is_empty() or rng.below(4) > 0 { tricky_chars[..] } else { others[..] }
+    text.push_char(stock[rng.below(stock.size)])
+  }
+
+  (first, second) = (each(Tokenizer.plain, :byte_level), each(Tokenizer.plain, :byte_level))
+  (source, target) = (first.cut(edit rng, text), second.cut(edit rng, text))
+  rules = Rules { ..drawn, source: first.markup(), target: second.markup() }
+  alignment = align(source.tokens, target.tokens, rules)
+  expect alignment.is_same_text()
+  for group in alignment.groups {
+    expect alignment.move_span(group.source, :refuse) == :exact(group.target)
+  }
 }
 
 test "each token of any two lists is accounted for once" (first: List<Piece>, second: List<Piece>) {
