@@ -31,6 +31,9 @@ pub data MovedLabels<L> {
 
 // The target tokens whose labels aren't exact.
 pub fn MovedLabels.misfits(self) -> List<Size> {
+  claim every token, label in @labels { result.has(token) == (label is not :exact(_)) }
+  claim are_distinct_tokens(result, @labels.size)
+
   var tokens = List<Size>()
   for token, label in @labels {
     if label is not :exact(_) { tokens.push(token) }
@@ -60,6 +63,10 @@ pub fn Alignment.move_labels<L: Copy + Equal>(self, labels: [L]) -> MovedLabels<
     every token, moved in result.labels { is_faithful(moved, token, @pairing.links.all, labels) }
   }
 
+  claim if succeeds {
+    every token, moved in result.labels { tells_if_altered(moved, token, @pairing) }
+  }
+
   if labels.size != @source_size() {
     fail WrongCount { labels: labels.size, tokens: @source_size() }
   }
@@ -72,6 +79,7 @@ pub fn Alignment.move_labels<L: Copy + Equal>(self, labels: [L]) -> MovedLabels<
 fn Alignment.label_for<L: Copy + Equal>(self, token: Size, labels: [L]) -> MovedLabel<L> {
   require token < @target_size(), labels.size == @source_size()
   claim is_faithful(result, token, @pairing.links.all, labels)
+  claim tells_if_altered(result, token, @pairing)
 
   sources = @pairing.links.sources_of(token) else return :unmatched
   own = labels[sources.start..sources.end]
@@ -96,4 +104,19 @@ spec fn is_faithful<L: Copy + Equal>(
       }
     :unmatched => not links.any(link => link.target.has(token))
   }
+}
+
+// A label that moved is altered if the token is, or any that it came from, and otherwise is exact.
+spec fn tells_if_altered<L: Copy + Equal>(
+  moved: MovedLabel<L>,
+  token: Int,
+  paired: Pairing,
+) -> Bool {
+  moved is :conflict(_) | :unmatched
+    or (moved is :altered(_))
+      == (is_altered(token, paired.target, paired.runs, :target)
+        or any source in 0..paired.links.source_size {
+          are_linked(paired.links.all, source, token)
+            and is_altered(source, paired.source, paired.runs, :source)
+        })
 }

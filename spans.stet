@@ -68,7 +68,8 @@ pub fn Alignment.move_span(self, from: Span, on_cut: OnCut) -> MovedSpan fails B
   }
 
   claim if succeeds and result is :exact(to) | :altered(to) {
-    (result is :altered(_)) == @is_altered(from, to)
+    (result is :altered(_))
+      == (has_altered_source(@pairing, from) or has_altered_target(@pairing, to))
   }
 
   if not 0 <= from.start <= from.end <= @source_size() {
@@ -97,8 +98,18 @@ pub fn Alignment.move_span(self, from: Span, on_cut: OnCut) -> MovedSpan fails B
 }
 
 fn Alignment.is_altered(self, from: Span, to: Span) -> Bool {
+  claim result == (has_altered_source(@pairing, from) or has_altered_target(@pairing, to))
+
   @pairing.is_source_altered[from.start..from.end].has(true)
     or @pairing.is_target_altered[to.start..to.end].has(true)
+}
+
+spec fn has_altered_source(paired: Pairing, tokens: Span) -> Bool {
+  any token in tokens.start..tokens.end { is_altered(token, paired.source, paired.runs, :source) }
+}
+
+spec fn has_altered_target(paired: Pairing, tokens: Span) -> Bool {
+  any token in tokens.start..tokens.end { is_altered(token, paired.target, paired.runs, :target) }
 }
 
 // The target token has text from the span.

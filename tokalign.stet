@@ -6,8 +6,9 @@ import ./core/encodings
 import ./core/groups {
   are_distinct_tokens, are_in_order, is_smallest, keep_links_whole, left_over, smallest_groups,
 }
+import ./core/letters { letters_of_both }
 import ./core/links { Link, are_linked }
-import ./core/pairing { Pairing, pair_tokens }
+import ./core/pairing { Pairing, is_altered, pair_tokens }
 import ./core/rules
 import ./core/span { is_within, overlaps, single }
 
@@ -50,6 +51,8 @@ pub type Alignment {
 // Any two lists can be aligned. What they don't have in common is left unmatched.
 pub fn align(source: [Text], target: [Text], ignoring: Rules = Rules {}) -> Alignment {
   claim result.source_size() == source.size and result.target_size() == target.size
+  claim identical(result.pairing.source, letters_of_both(source, target, ignoring).0)
+  claim identical(result.pairing.target, letters_of_both(source, target, ignoring).1)
 
   grouped(pair_tokens(source, target, ignoring))
 }
@@ -57,12 +60,9 @@ pub fn align(source: [Text], target: [Text], ignoring: Rules = Rules {}) -> Alig
 // The same alignment the other way around, for moving spans and labels back from the target.
 pub fn Alignment.flipped(self) -> Alignment {
   claim result.source_size() == @target_size() and result.target_size() == @source_size()
+  claim identical(result.pairing, @pairing.flipped())
 
-  grouped(Pairing {
-    links: @pairing.links.flipped(),
-    is_source_altered: @pairing.is_target_altered,
-    is_target_altered: @pairing.is_source_altered,
-  })
+  grouped(@pairing.flipped())
 }
 
 fn grouped(take paired: Pairing) -> Alignment {

@@ -23,11 +23,19 @@ const first_stray_byte: u32 = 0x11_0000
 // An unknown token is one letter, with this code.
 pub const unknown: u32 = 0x11_0100
 
+// Each letter is owned by at least one of the list's tokens.
+pub spec fn are_owned(letters: Letters, token_count: Int) -> Bool {
+  letters.owners.size == letters.codes.size
+    and every owners in letters.owners { 0 <= owners.start < owners.end <= token_count }
+}
+
 // Unicode has a standard order for the marks on one letter, but a text needn't follow it.
 pub type MarkOrder = standard | as_written
 
 // Returns the source's letters and the target's.
 pub fn letters_of_both(source: [Text], target: [Text], rules: Rules) -> (Letters, Letters) {
+  claim are_owned(result.0, source.size) and are_owned(result.1, target.size)
+
   standard = (letters_of(source, rules.source, rules), letters_of(target, rules.target, rules))
   if not may_differ_only_in_order(standard.0.codes, standard.1.codes) { return standard }
 
@@ -49,6 +57,8 @@ pub fn letters_of(
   rules: Rules,
   marks: MarkOrder = :standard,
 ) -> Letters {
+  claim are_owned(result, tokens.size)
+
   var bytes = List<u8>(), ends = List<Size>()
   for token in tokens {
     add_token_bytes(edit bytes, token, markup)
@@ -57,8 +67,11 @@ pub fn letters_of(
 
   var letters = Letters {}, at = 0
   for token, end in ends {
+    invariant are_owned(letters, tokens.size)
+
     own = single(token)
     while at < end {
+      invariant are_owned(letters, tokens.size)
       decreases bytes.size - at
 
       whole = whole_chars(bytes[at..end])
@@ -72,9 +85,11 @@ pub fn letters_of(
 
         at += whole.size
       } else if bytes.decode_char(at) is some((char, size)) {
-        byte_owners =
-          List.filled_by(size, byte => Size(ends.partition_point(other => other <= at + byte)))
-        letters.add_cut_char(char, byte_owners, rules)
+        letters.add_cut_char(
+          char,
+          owners_of(Span { start: at, end: at + size }, ends, token),
+          rules,
+        )
         at += size
       } else {
         is_unknown = markup.unknown_tokens.has(tokens[token])
@@ -112,6 +127,11 @@ fn Letters.add(edit self, code: u32, owners: Span) {
 }
 
 fn Letters.add_text(edit self, text: Str, owners: Span) {
+  claim @owners.size - @codes.size == old @owners.size - old @codes.size
+  claim @owners.starts_with(old @owners)
+    and @owners[old @owners.size..].all(added => added == owners)
+  claim identical(@cut_chars, old @cut_chars)
+
   for char in text.chars { @add(u32(Int(char)), owners) }
 }
 
@@ -122,6 +142,21 @@ fn Letters.add_cut_char(edit self, char: Char, take byte_owners: List<Size>, rul
   if @codes.size > first {
     @cut_chars[first] = CutChar { char, letter_count: @codes.size - first, byte_owners }
   }
+}
+
+// Returns the token that has each of these bytes, looking from the token `from` on.
+fn owners_of(bytes: Span, ends: [Size], from: Size) -> List<Size> {
+  require bytes.start < bytes.end
+  claim result.size == bytes.size() and result[0] <= result[result.size - 1]
+  claim every owner in result { from <= owner < ends.size }
+
+  var owners = List<Size>(), owner = from
+  for byte in bytes.start..bytes.end {
+    while ends[owner] <= byte { owner += 1 }
+    owners.push(owner)
+  }
+
+  owners
 }
 
 // Returns the longest start of `bytes` that's text.

@@ -5,7 +5,7 @@
 
 import ./anchors { nearest_anchors, rare_anchors }
 import ./letters { Letters }
-import ./runs { Region, Run }
+import ./runs { Region, Run, are_matches, passes_check }
 import ./scoring { add_best_runs }
 
 // A region is small if its table has at most this many cells for each of its letters. That's any
@@ -27,14 +27,26 @@ const all_searches: List<Search> = [:rare(20), :nearest(20), :rare(8), :nearest(
 
 // Returns runs of equal letters, in order in both texts. None begins just where the last one ends.
 pub fn matching_runs(source: Letters, target: Letters) -> List<Run> {
+  claim are_matches(result, source.codes, target.codes)
+  claim if source.codes == target.codes {
+    result.size == 1 and result[0] == Run { source: 0, target: 0, size: source.codes.size }
+  }
+
   if source.codes == target.codes {
     return [Run { source: 0, target: 0, size: source.codes.size }]
   }
 
   whole = Region.whole(source.codes.size, target.codes.size)
-  var runs = List<Run>()
-  add_runs(edit runs, source, target, whole, all_searches)
-  joined(runs)
+  var pieces = List<Run>()
+  add_runs(edit pieces, source, target, whole, all_searches)
+  runs = joined(pieces)
+
+  // The searches aren't proved, so what's claimed of an alignment rests on this.
+  if not passes_check(runs, source.codes, target.codes) {
+    panic("runs are equal letters, in order")
+  }
+
+  runs
 }
 
 // An anchor's margins are matched apart from its middle, which may split a character's letters.

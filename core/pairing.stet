@@ -1,39 +1,82 @@
 // Goes from matched letters back to tokens.
 
-import ./letters { Letters, letters_of_both, unknown }
+import ./letters { Letters, are_owned, letters_of_both, unknown }
 import ./links { Link, Links }
 import ./matching { matching_runs }
 import ./rules { Rules }
-import ./runs { Region, Run }
-import ./span { Span, single }
+import ./runs { Region, Run, are_matches }
+import ./span { Side, Span, single }
+
+pub type Pairing {
+  pub readonly links: Links,
+  pub readonly is_source_altered: List<Bool>,
+  pub readonly is_target_altered: List<Bool>,
+  // What those were worked out from, which is only kept for the claims.
+  pub readonly source: ProofOnly<Letters>,
+  pub readonly target: ProofOnly<Letters>,
+  pub readonly runs: ProofOnly<List<Run>>,
+} where is_source_altered.size == links.source_size and is_target_altered.size == links.target_size
+  claim are_owned(@source, @links.source_size) and are_owned(@target, @links.target_size)
+  claim are_matches(@runs, @source.codes, @target.codes)
+  claim every token, flag in @is_source_altered {
+    flag == is_altered(token, @source, @runs, :source)
+  }
+  claim every token, flag in @is_target_altered {
+    flag == is_altered(token, @target, @runs, :target)
+  }
 
 // A token is altered if it has a letter that the other list lacks, or its text is unknown.
-pub data Pairing { links: Links, is_source_altered: List<Bool>, is_target_altered: List<Bool> }
-  where is_source_altered.size == links.source_size and is_target_altered.size == links.target_size
+pub spec fn is_altered(token: Int, letters: Letters, runs: [Run], side: Side) -> Bool {
+  any at, owners in letters.owners {
+    owners.has(token) and (letters.codes.get(at) == unknown or not is_matched(at, runs, side))
+  }
+}
+
+pub spec fn is_matched(letter: Int, runs: [Run], side: Side) -> Bool {
+  any run in runs { run.start(side) <= letter < run.start(side) + run.size }
+}
 
 pub fn pair_tokens(source: [Text], target: [Text], rules: Rules) -> Pairing {
   claim result.links.source_size == source.size and result.links.target_size == target.size
+  claim identical(result.source, letters_of_both(source, target, rules).0)
+  claim identical(result.target, letters_of_both(source, target, rules).1)
 
   (source_letters, target_letters) = letters_of_both(source, target, rules)
+  runs = matching_runs(source_letters, target_letters)
   var links = Links.new(source.size, target.size)
-  var is_source_matched = List.filled(source_letters.codes.size, false)
-  var is_target_matched = List.filled(target_letters.codes.size, false)
   var rest = Region.whole(source_letters.codes.size, target_letters.codes.size)
-  for run in matching_runs(source_letters, target_letters) {
+  for run in runs {
     link_unknowns(edit links, source_letters, target_letters, rest.before(run))
-    rest = rest.after(run)
-
-    is_source_matched[run.source..][..run.size].fill(true)
-    is_target_matched[run.target..][..run.size].fill(true)
     link_run(edit links, source_letters, target_letters, run)
+    rest = rest.after(run)
   }
 
   link_unknowns(edit links, source_letters, target_letters, rest)
 
   Pairing {
     links,
-    is_source_altered: altered_tokens(source_letters, is_source_matched, source.size),
-    is_target_altered: altered_tokens(target_letters, is_target_matched, target.size),
+    is_source_altered: altered_tokens(source_letters, runs, :source, source.size),
+    is_target_altered: altered_tokens(target_letters, runs, :target, target.size),
+    source: proof_only(source_letters),
+    target: proof_only(target_letters),
+    runs: proof_only(runs),
+  }
+}
+
+// The same pairing, with the source and the target changing places.
+pub fn Pairing.flipped(self) -> Pairing {
+  claim identical(result.source, @target) and identical(result.target, @source)
+  claim identical(result.links, @links.flipped())
+
+  Pairing {
+    links: @links.flipped(),
+    is_source_altered: @is_target_altered,
+    is_target_altered: @is_source_altered,
+    source: @target,
+    target: @source,
+    runs: proof_only(
+      @runs.map(run => Run { source: run.target, target: run.source, size: run.size })
+    ),
   }
 }
 
@@ -97,13 +140,38 @@ fn covering(spans: [Span]) -> Span {
   Span { start: spans[0].start, end: spans[spans.size - 1].end }
 }
 
-fn altered_tokens(letters: Letters, is_matched: [Bool], token_count: Size) -> List<Bool> {
-  var is_altered = List.filled(token_count, false)
+fn altered_tokens(letters: Letters, runs: [Run], side: Side, token_count: Size) -> List<Bool> {
+  proved require are_owned(letters, token_count)
+  claim result.size == token_count
+  claim every token, flag in result { flag == is_altered(token, letters, runs, side) }
+
+  is_in_run = matched_letters(runs, side, letters.codes.size)
+  var flags = List.filled(token_count, false)
   for at, owners in letters.owners {
-    if not is_matched[at] or letters.codes[at] == unknown {
-      is_altered[owners.start..owners.end].fill(true)
+    invariant every token, flag in flags {
+      flag == any done in 0..at {
+        letters.owners[done].has(token) and (letters.codes[done] == unknown or not is_in_run[done])
+      }
+    }
+
+    if not is_in_run[at] or letters.codes[at] == unknown {
+      flags[owners.start..owners.end].fill(true)
     }
   }
 
-  is_altered
+  flags
+}
+
+fn matched_letters(runs: [Run], side: Side, letter_count: Size) -> List<Bool> {
+  claim result.size == letter_count
+  claim every letter, flag in result { flag == is_matched(letter, runs, side) }
+
+  var flags = List.filled(letter_count, false)
+  for at, run in runs {
+    invariant every letter, flag in flags { flag == is_matched(letter, runs[..at], side) }
+
+    flags[run.start(side)..run.start(side) + run.size].fill(true)
+  }
+
+  flags
 }

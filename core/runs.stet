@@ -1,9 +1,13 @@
 // The terms that the searches for matching letters share.
 
-import ./span { Span }
+import ./span { Side, Span }
 
 // `size` letters that are the same in both texts, starting at these two places.
 pub data Run { source: Size, target: Size, size: Size }
+
+pub fn Run.start(self, side: Side) -> Size {
+  if side == :source { @source } else { @target }
+}
 
 // The number of letters that this run has to lose from its start, to come after `earlier`.
 pub fn Run.overlap(self, earlier: Run) -> Int {
@@ -12,6 +16,41 @@ pub fn Run.overlap(self, earlier: Run) -> Int {
 
 // Whether this run takes in all of `earlier`'s letters in one text, and goes on past them.
 pub fn Run.covers(self, earlier: Run) -> Bool { earlier.size <= @overlap(earlier) < @size }
+
+// The runs are equal letters, and are in order in both texts.
+pub spec fn are_matches(runs: [Run], source: [u32], target: [u32]) -> Bool {
+  (every run in runs { is_match(run, source, target) }) and every j in 0..runs.size {
+    every i in 0..j {
+      runs[i].source + runs[i].size <= runs[j].source
+        and runs[i].target + runs[i].size <= runs[j].target
+    }
+  }
+}
+
+pub spec fn is_match(run: Run, source: [u32], target: [u32]) -> Bool {
+  run.source + run.size <= source.size
+    and run.target + run.size <= target.size
+    and source[run.source..run.source + run.size] == target[run.target..run.target + run.size]
+}
+
+pub fn passes_check(runs: [Run], source: [u32], target: [u32]) -> Bool {
+  claim if result { are_matches(runs, source, target) }
+
+  var source_end = 0, target_end = 0
+  for at, run in runs {
+    invariant are_matches(runs[..at], source, target)
+    invariant every done in runs[..at] {
+      done.source + done.size <= source_end and done.target + done.size <= target_end
+    }
+
+    if run.source < source_end or run.target < target_end { return false }
+    (source_end, target_end) = (run.source + run.size, run.target + run.size)
+    if source_end > source.size or target_end > target.size { return false }
+    if source[run.source..source_end] != target[run.target..target_end] { return false }
+  }
+
+  true
+}
 
 // A part of each text, whose letters are still to be matched.
 pub data Region {

@@ -21,3 +21,6 @@ pub fn overlaps(a: Span, b: Span) -> Bool {
 pub fn is_within(inner: Span, outer: Span) -> Bool {
   outer.start <= inner.start and inner.end <= outer.end
 }
+
+// One of the two lists.
+pub type Side = source | target
