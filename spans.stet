@@ -72,6 +72,10 @@ pub fn Alignment.move_span(self, from: Span, on_cut: OnCut) -> MovedSpan fails B
       == (has_altered_source(@pairing, from) or has_altered_target(@pairing, to))
   }
 
+  claim if succeeds and result is :exact(to) {
+    text_of(@pairing.source, from) == text_of(@pairing.target, to)
+  }
+
   if not 0 <= from.start <= from.end <= @source_size() {
     fail BadSpan { span: from, size: @source_size() }
   }
@@ -87,7 +91,9 @@ pub fn Alignment.move_span(self, from: Span, on_cut: OnCut) -> MovedSpan fails B
   }
 
   if is_within(to, room) {
-    return if @is_altered(from, to) { :altered(to) } else { :exact(to) }
+    if @is_altered(from, to) { return :altered(to) }
+    proof have_same_text(@pairing, from, to)
+    return :exact(to)
   }
 
   match on_cut {

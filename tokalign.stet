@@ -6,13 +6,14 @@ import ./core/encodings
 import ./core/groups {
   are_distinct_tokens, are_in_order, is_smallest, keep_links_whole, left_over, smallest_groups,
 }
-import ./core/letters { letters_of_both }
-import ./core/links { Link, are_linked }
-import ./core/pairing { Pairing, is_altered, pair_tokens }
+import ./core/letters { letters_of_both, text_before, text_of }
+import ./core/links { Link, are_linked, are_tied, reaches }
+import ./core/pairing { Pairing, is_altered, is_matched, pair_tokens }
 import ./core/rules
+import ./core/runs { Run }
 import ./core/span { is_within, overlaps, single }
 
-part spans, labels, tags
+part spans, labels, tags, proofs/same_text
 
 // The tokens from `start` up to but not including `end`, counted from 0.
 pub type Span = span.Span

@@ -3,7 +3,7 @@
 
 import unicode
 import ./rules { Markup, Rules }
-import ./span { Span, single }
+import ./span { Span, from_first_to_last, overlaps, single }
 
 // A letter's owners are one token, unless a tokenizer that works on bytes has cut its character.
 pub data Letters {
@@ -23,10 +23,26 @@ const first_stray_byte: u32 = 0x11_0000
 // An unknown token is one letter, with this code.
 pub const unknown: u32 = 0x11_0100
 
-// Each letter is owned by at least one of the list's tokens.
+// Each letter is owned by at least one of the list's tokens, and a cut one by those of its bytes.
 pub spec fn are_owned(letters: Letters, token_count: Int) -> Bool {
   letters.owners.size == letters.codes.size
-    and every owners in letters.owners { 0 <= owners.start < owners.end <= token_count }
+    and (every owners in letters.owners { 0 <= owners.start < owners.end <= token_count })
+    and every at, cut in letters.cut_chars {
+      cut.byte_owners.size > 0 and letters.owners.get(at) == from_first_to_last(cut.byte_owners)
+    }
+}
+
+// The letters that these tokens have, or have some bytes of.
+pub spec fn text_of(letters: Letters, tokens: Span) -> [u32] {
+  text_before(letters, tokens, letters.codes.size)
+}
+
+pub spec fn text_before(letters: Letters, tokens: Span, end: Int) -> [u32] {
+  decreases end
+
+  code = letters.codes.get(end - 1) else return []
+  is_theirs = letters.owners.get(end - 1) is some(owners) and overlaps(owners, tokens)
+  text_before(letters, tokens, end - 1) + if is_theirs { [code] } else { [] }
 }
 
 // Unicode has a standard order for the marks on one letter, but a text needn't follow it.
@@ -137,7 +153,7 @@ fn Letters.add_text(edit self, text: Str, owners: Span) {
 
 fn Letters.add_cut_char(edit self, char: Char, take byte_owners: List<Size>, rules: Rules) {
   first = @codes.size
-  owners = Span { start: byte_owners[0], end: byte_owners[byte_owners.size - 1] + 1 }
+  owners = from_first_to_last(byte_owners)
   @add_text(normalized("{char}", rules), owners)
   if @codes.size > first {
     @cut_chars[first] = CutChar { char, letter_count: @codes.size - first, byte_owners }

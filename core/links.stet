@@ -1,7 +1,7 @@
 // Records which source tokens share text with which target tokens. Groups, spans and labels are
 // all worked out from this.
 
-import ./span { Span, is_within, overlaps }
+import ./span { Side, Span, from_first_to_last, is_within, overlaps, single }
 
 // Each of the `source` tokens shares text with each of the `target` tokens. That's usually one on
 // each side, but a character may be cut into several.
@@ -20,6 +20,10 @@ pub type Links {
   claim every link in @all { link.fits(@source_size, @target_size) }
   claim never_go_back(@all)
   claim every i in 1..@all.size { leaves_no_hole(@all[i - 1], @all[i]) }
+
+pub fn Link.tokens(self, side: Side) -> Span {
+  if side == :source { @source } else { @target }
+}
 
 // Whether the link has tokens on both sides, and all of them exist.
 pub fn Link.fits(self, source_size: Size, target_size: Size) -> Bool {
@@ -51,6 +55,18 @@ pub spec fn leaves_no_hole(last: Link, next: Link) -> Bool {
     or (next.source.start <= last.source.end and next.target.start <= last.target.end)
 }
 
+// Every token of each span is linked to some token of the other.
+pub spec fn are_tied(links: [Link], source: Span, target: Span) -> Bool {
+  (every token in source.start..source.end { reaches(links, :source, token, target) })
+    and every token in target.start..target.end { reaches(links, :target, token, source) }
+}
+
+pub spec fn reaches(links: [Link], side: Side, token: Int, others: Span) -> Bool {
+  any link in links {
+    link.tokens(side).has(token) and overlaps(link.tokens(side.other()), others)
+  }
+}
+
 pub fn Links.new(source_size: Size, target_size: Size) -> Links {
   Links { source_size, target_size, all: [] }
 }
@@ -64,6 +80,14 @@ pub fn Links.add(edit self, link: Link) {
   claim @all.last() is some(added)
     and is_within(link.source, added.source)
     and is_within(link.target, added.target)
+    and added.source.end == link.source.end
+    and added.target.end == link.target.end
+  claim if link.is_mid_char and (old @all).last() is some(last) {
+    @all[@all.size - 1].source.start <= last.source.end
+      and @all[@all.size - 1].target.start <= last.target.end
+  }
+
+  claim are_tied(@all, link.source, link.target)
   claim @source_size == old @source_size and @target_size == old @target_size
 
   var filled = link
@@ -74,6 +98,31 @@ pub fn Links.add(edit self, link: Link) {
   }
 
   @all.push(filled)
+}
+
+// Links one character's bytes in pairs, given the token that has each of them in each list.
+pub fn Links.add_bytes(edit self, sources: [Size], targets: [Size]) {
+  require sources.size == targets.size, sources.size > 0
+  claim @all.starts_with(old @all)
+  claim are_tied(@all, from_first_to_last(sources), from_first_to_last(targets))
+  claim @source_size == old @source_size and @target_size == old @target_size
+
+  @add(Link { source: single(sources[0]), target: single(targets[0]) })
+  for byte in 1..sources.size {
+    invariant @all.starts_with(old @all)
+    invariant @source_size == old @source_size and @target_size == old @target_size
+    invariant sources[0] <= sources[byte - 1] and targets[0] <= targets[byte - 1]
+    invariant @all.last() is some(last)
+      and last.source.end == sources[byte - 1] + 1
+      and last.target.end == targets[byte - 1] + 1
+    invariant are_tied(
+      @all,
+      from_first_to_last(sources[..byte]),
+      from_first_to_last(targets[..byte]),
+    )
+
+    @add(Link { source: single(sources[byte]), target: single(targets[byte]), is_mid_char: true })
+  }
 }
 
 // The same links, with the source and the target changing places.

@@ -1,11 +1,11 @@
 // Goes from matched letters back to tokens.
 
 import ./letters { Letters, are_owned, letters_of_both, unknown }
-import ./links { Link, Links }
+import ./links { Link, Links, are_tied }
 import ./matching { matching_runs }
 import ./rules { Rules }
 import ./runs { Region, Run, are_matches }
-import ./span { Side, Span, single }
+import ./span { Side, Span }
 
 pub type Pairing {
   pub readonly links: Links,
@@ -18,12 +18,22 @@ pub type Pairing {
 } where is_source_altered.size == links.source_size and is_target_altered.size == links.target_size
   claim are_owned(@source, @links.source_size) and are_owned(@target, @links.target_size)
   claim are_matches(@runs, @source.codes, @target.codes)
+  claim every run in @runs { is_linked(run, @links.all, @source, @target) }
   claim every token, flag in @is_source_altered {
     flag == is_altered(token, @source, @runs, :source)
   }
   claim every token, flag in @is_target_altered {
     flag == is_altered(token, @target, @runs, :target)
   }
+
+// The tokens of each of the run's letters are linked to those of its match.
+pub spec fn is_linked(run: Run, links: [Link], source: Letters, target: Letters) -> Bool {
+  every offset in 0..run.size {
+    source.owners.get(run.source + offset) is some(sources)
+      and target.owners.get(run.target + offset) is some(targets)
+      and are_tied(links, sources, targets)
+  }
+}
 
 // A token is altered if it has a letter that the other list lacks, or its text is unknown.
 pub spec fn is_altered(token: Int, letters: Letters, runs: [Run], side: Side) -> Bool {
@@ -45,7 +55,12 @@ pub fn pair_tokens(source: [Text], target: [Text], rules: Rules) -> Pairing {
   runs = matching_runs(source_letters, target_letters)
   var links = Links.new(source.size, target.size)
   var rest = Region.whole(source_letters.codes.size, target_letters.codes.size)
-  for run in runs {
+  for at, run in runs {
+    invariant links.source_size == source.size and links.target_size == target.size
+    invariant every done in runs[..at] {
+      is_linked(done, links.all, source_letters, target_letters)
+    }
+
     link_unknowns(edit links, source_letters, target_letters, rest.before(run))
     link_run(edit links, source_letters, target_letters, run)
     rest = rest.after(run)
@@ -81,8 +96,17 @@ pub fn Pairing.flipped(self) -> Pairing {
 }
 
 fn link_run(edit links: Links, source: Letters, target: Letters, run: Run) {
+  proved require are_owned(source, links.source_size) and are_owned(target, links.target_size)
+  claim is_linked(run, links.all, source, target)
+  claim links.all.starts_with(old links.all)
+  claim links.source_size == old links.source_size and links.target_size == old links.target_size
+
   var last: Link? = none
   for offset in 0..run.size {
+    invariant links.all.starts_with(old links.all)
+    invariant if last is some(done) { are_tied(links.all, done.source, done.target) }
+    invariant is_linked(Run { ..run, size: offset }, links.all, source, target)
+
     (i, j) = (run.source + offset, run.target + offset)
     link = Link { source: source.owners[i], target: target.owners[j] }
     if link == last { continue }
@@ -93,25 +117,18 @@ fn link_run(edit links: Links, source: Letters, target: Letters, run: Run) {
         and target.cut_chars.get(j) is some(target_char)
         and source_char.char == target_char.char
         and offset + source_char.letter_count <= run.size {
-      link_bytes(edit links, source_char.byte_owners, target_char.byte_owners)
+      links.add_bytes(source_char.byte_owners, target_char.byte_owners)
     } else {
       links.add(link)
     }
   }
 }
 
-fn link_bytes(edit links: Links, source_owners: [Size], target_owners: [Size]) {
-  for byte, source in source_owners {
-    links.add(Link {
-      source: single(source),
-      target: single(target_owners[byte]),
-      is_mid_char: byte > 0,
-    })
-  }
-}
-
 // If one side of a gap between runs is nothing but unknown tokens, they stand for the other side.
 fn link_unknowns(edit links: Links, source: Letters, target: Letters, gap: Region) {
+  claim links.all.starts_with(old links.all)
+  claim links.source_size == old links.source_size and links.target_size == old links.target_size
+
   if gap.source.size() == 0 or gap.target.size() == 0 { return }
   is_source_unknown = is_all_unknown(source, gap.source)
   if not is_source_unknown and not is_all_unknown(target, gap.target) { return }

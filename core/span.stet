@@ -11,6 +11,12 @@ pub fn Span.size(self) -> Int { @end - @start }
 
 pub fn single(index: Size) -> Span { Span { start: index, end: index + 1 } }
 
+pub fn from_first_to_last(indexes: [Size]) -> Span {
+  require indexes.size > 0
+
+  Span { start: indexes[0], end: indexes[indexes.size - 1] + 1 }
+}
+
 // Whether some item is in both.
 pub fn overlaps(a: Span, b: Span) -> Bool {
   claim result == (max(a.start, b.start) < min(a.end, b.end))
@@ -24,3 +30,7 @@ pub fn is_within(inner: Span, outer: Span) -> Bool {
 
 // One of the two lists.
 pub type Side = source | target
+
+pub fn Side.other(self) -> Side {
+  if self == :source { :target } else { :source }
+}
