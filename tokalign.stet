@@ -6,14 +6,14 @@ import ./core/encodings
 import ./core/groups {
   are_distinct_tokens, are_in_order, is_smallest, keep_links_whole, left_over, smallest_groups,
 }
-import ./core/letters { letters_of_both, text_before, text_of }
-import ./core/links { Link, are_linked, are_tied, reaches }
+import ./core/letters { Letters, are_owned, letters_of_both, text_before, text_of, unknown }
+import ./core/links { Link, Links, are_linked, are_tied, is_bound, reaches }
 import ./core/pairing { Pairing, is_altered, is_matched, pair_tokens }
 import ./core/rules
 import ./core/runs { Run }
-import ./core/span { is_within, overlaps, single }
+import ./core/span { Side, is_within, overlaps, single }
 
-part spans, labels, tags, proofs/same_text
+part spans, labels, tags, proofs/grouped, proofs/same_text
 
 // The tokens from `start` up to but not including `end`, counted from 0.
 pub type Span = span.Span
@@ -48,6 +48,25 @@ pub type Alignment {
   }
   claim are_distinct_tokens(@unmatched_source, @pairing.links.source_size)
   claim are_distinct_tokens(@unmatched_target, @pairing.links.target_size)
+  // All the tokens that have a matched letter, or a byte of it, are in one group.
+  claim every run in @pairing.runs {
+    every offset in 0..run.size {
+      are_grouped(@groups, @pairing, run.source + offset, run.target + offset)
+    }
+  }
+  // If the lists have the same letters, each is grouped with the one in its place.
+  claim if @pairing.source.codes == @pairing.target.codes {
+    every at in 0..@pairing.source.codes.size { are_grouped(@groups, @pairing, at, at) }
+  }
+
+// One group has all the tokens of the source's letter `i` and of the target's letter `j`.
+spec fn are_grouped(found: [Group], paired: Pairing, i: Int, j: Int) -> Bool {
+  paired.source.owners.get(i) is some(sources)
+    and paired.target.owners.get(j) is some(targets)
+    and any group in found {
+      is_within(sources, group.source) and is_within(targets, group.target)
+    }
+}
 
 // Any two lists can be aligned. What they don't have in common is left unmatched.
 pub fn align(source: [Text], target: [Text], ignoring: Rules = Rules {}) -> Alignment {
@@ -72,6 +91,7 @@ fn grouped(take paired: Pairing) -> Alignment {
   found = smallest_groups(paired.links)
   unmatched_source = left_over(found.map(group => group.source), paired.links.source_size)
   unmatched_target = left_over(found.map(group => group.target), paired.links.target_size)
+  proof matches_are_grouped(found, paired)
   Alignment { pairing: paired, groups: found, unmatched_source, unmatched_target }
 }
 
@@ -82,5 +102,9 @@ pub fn Alignment.target_size(self) -> Size { @pairing.links.target_size }
 
 // Whether the two lists spell the same text, apart from what the rules ignore.
 pub fn Alignment.is_same_text(self) -> Bool {
+  claim result
+    == (@pairing.source.codes == @pairing.target.codes and not @pairing.source.codes.has(unknown))
+
+  proof unaltered_means_same(@pairing)
   not @pairing.is_source_altered.has(true) and not @pairing.is_target_altered.has(true)
 }

@@ -55,10 +55,21 @@ pub spec fn leaves_no_hole(last: Link, next: Link) -> Bool {
     or (next.source.start <= last.source.end and next.target.start <= last.target.end)
 }
 
-// Every token of each span is linked to some token of the other.
+// Every token of each span is linked to some token of the other, and is bound to its neighbors.
 pub spec fn are_tied(links: [Link], source: Span, target: Span) -> Bool {
   (every token in source.start..source.end { reaches(links, :source, token, target) })
-    and every token in target.start..target.end { reaches(links, :target, token, source) }
+    and (every token in target.start..target.end { reaches(links, :target, token, source) })
+    and (every token in source.start + 1..source.end { is_bound(links, :source, token) })
+    and every token in target.start + 1..target.end { is_bound(links, :target, token) }
+}
+
+// One link has this token and the one before it, or else two links of one character do.
+pub spec fn is_bound(links: [Link], side: Side, token: Int) -> Bool {
+  any at, link in links {
+    link.tokens(side).has(token)
+      and (link.tokens(side).start < token
+        or (link.is_mid_char and at > 0 and links[at - 1].tokens(side).start < token))
+  }
 }
 
 pub spec fn reaches(links: [Link], side: Side, token: Int, others: Span) -> Bool {
@@ -88,6 +99,8 @@ pub fn Links.add(edit self, link: Link) {
   }
 
   claim are_tied(@all, link.source, link.target)
+  claim identical(@all, old @all)
+    or (@all.size == old @all.size + 1 and @all[@all.size - 1].is_mid_char == link.is_mid_char)
   claim @source_size == old @source_size and @target_size == old @target_size
 
   var filled = link

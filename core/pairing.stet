@@ -18,6 +18,9 @@ pub type Pairing {
 } where is_source_altered.size == links.source_size and is_target_altered.size == links.target_size
   claim are_owned(@source, @links.source_size) and are_owned(@target, @links.target_size)
   claim are_matches(@runs, @source.codes, @target.codes)
+  claim if @source.codes == @target.codes {
+    @runs.size == 1 and @runs[0] == Run { source: 0, target: 0, size: @source.codes.size }
+  }
   claim every run in @runs { is_linked(run, @links.all, @source, @target) }
   claim every token, flag in @is_source_altered {
     flag == is_altered(token, @source, @runs, :source)

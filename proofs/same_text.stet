@@ -91,3 +91,30 @@ proof fn are_both_in_or_out(links: [Link], sources: Span, targets: Span, from: S
     reaches(links, :target, max(targets.start, to.start), sources)
   }
 }
+
+proof fn unaltered_means_same(paired: Pairing) {
+  claim (not paired.is_source_altered.has(true) and not paired.is_target_altered.has(true))
+    == (paired.source.codes == paired.target.codes and not paired.source.codes.has(unknown))
+
+  (source, target) = (paired.source, paired.target)
+  if not paired.is_source_altered.has(true) and not paired.is_target_altered.has(true) {
+    from = Span { start: 0, end: paired.links.source_size }
+    to = Span { start: 0, end: paired.links.target_size }
+    prove every token in 0..from.end { not paired.is_source_altered[token] }
+    prove every token in 0..to.end { not paired.is_target_altered[token] }
+    have_same_text(paired, from, to)
+    all_tokens_have_all_letters(source, from.end, source.codes.size)
+    all_tokens_have_all_letters(target, to.end, target.codes.size)
+    prove every at, code in source.codes { code != unknown } by {
+      prove not is_altered(source.owners[at].start, source, paired.runs, :source)
+    }
+  }
+}
+
+proof fn all_tokens_have_all_letters(letters: Letters, token_count: Size, end: Int) {
+  require are_owned(letters, token_count), 0 <= end <= letters.codes.size
+  claim text_before(letters, Span { start: 0, end: token_count }, end) == letters.codes[..end]
+  decreases end
+
+  if end > 0 { all_tokens_have_all_letters(letters, token_count, end - 1) }
+}
