@@ -4,10 +4,13 @@ pub module
 
 import ./core/encodings
 import ./core/groups {
-  are_distinct_tokens, are_in_order, is_smallest, keep_links_whole, left_over, smallest_groups,
+  are_distinct_tokens, are_in_order, is_smallest, keep_links_whole, left_over, parts_a_link,
+  smallest_groups,
 }
-import ./core/letters { Letters, are_owned, letters_of_both, text_before, text_of, unknown }
-import ./core/links { Link, Links, are_linked, are_tied, is_bound, reaches }
+import ./core/letters {
+  Letters, are_owned, letters_of_both, starts_token, text_before, text_of, unknown,
+}
+import ./core/links { Link, Links, are_linked, are_tied, is_bound, is_clean_cut, reaches }
 import ./core/pairing { Pairing, is_altered, is_matched, pair_tokens }
 import ./core/rules
 import ./core/runs { Run }
@@ -58,6 +61,10 @@ pub type Alignment {
   claim if @pairing.source.codes == @pairing.target.codes {
     every at in 0..@pairing.source.codes.size { are_grouped(@groups, @pairing, at, at) }
   }
+  // And a group starts at each letter where both lists start a token.
+  claim if @pairing.source.codes == @pairing.target.codes {
+    every at in 1..@pairing.source.codes.size { starts_group_if_edge(@groups, @pairing, at) }
+  }
 
 // One group has all the tokens of the source's letter `i` and of the target's letter `j`.
 spec fn are_grouped(found: [Group], paired: Pairing, i: Int, j: Int) -> Bool {
@@ -66,6 +73,13 @@ spec fn are_grouped(found: [Group], paired: Pairing, i: Int, j: Int) -> Bool {
     and any group in found {
       is_within(sources, group.source) and is_within(targets, group.target)
     }
+}
+
+spec fn starts_group_if_edge(found: [Group], paired: Pairing, at: Int) -> Bool {
+  not (starts_token(paired.source, at) and starts_token(paired.target, at)) or any group in found {
+    group.source.start == paired.source.owners[at].start
+      and group.target.start == paired.target.owners[at].start
+  }
 }
 
 // Any two lists can be aligned. What they don't have in common is left unmatched.
@@ -92,6 +106,7 @@ fn grouped(take paired: Pairing) -> Alignment {
   unmatched_source = left_over(found.map(group => group.source), paired.links.source_size)
   unmatched_target = left_over(found.map(group => group.target), paired.links.target_size)
   proof matches_are_grouped(found, paired)
+  proof shared_edges_start_groups(found, paired)
   Alignment { pairing: paired, groups: found, unmatched_source, unmatched_target }
 }
 

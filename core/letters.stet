@@ -32,6 +32,20 @@ pub spec fn are_owned(letters: Letters, token_count: Int) -> Bool {
     }
 }
 
+// The letters are in the order of their tokens.
+pub spec fn are_rising(owners: [Span]) -> Bool {
+  every j in 0..owners.size {
+    every i in 0..j {
+      owners[i].start <= owners[j].start and owners[i].end <= owners[j].end
+    }
+  }
+}
+
+// No token has both this letter and the one before it.
+pub spec fn starts_token(letters: Letters, at: Int) -> Bool {
+  0 < at < letters.owners.size and letters.owners[at - 1].end <= letters.owners[at].start
+}
+
 // The letters that these tokens have, or have some bytes of.
 pub spec fn text_of(letters: Letters, tokens: Span) -> [u32] {
   text_before(letters, tokens, letters.codes.size)
@@ -51,6 +65,7 @@ pub type MarkOrder = standard | as_written
 // Returns the source's letters and the target's.
 pub fn letters_of_both(source: [Text], target: [Text], rules: Rules) -> (Letters, Letters) {
   claim are_owned(result.0, source.size) and are_owned(result.1, target.size)
+  claim are_rising(result.0.owners) and are_rising(result.1.owners)
 
   standard = (letters_of(source, rules.source, rules), letters_of(target, rules.target, rules))
   if not may_differ_only_in_order(standard.0.codes, standard.1.codes) { return standard }
@@ -73,7 +88,7 @@ pub fn letters_of(
   rules: Rules,
   marks: MarkOrder = :standard,
 ) -> Letters {
-  claim are_owned(result, tokens.size)
+  claim are_owned(result, tokens.size) and are_rising(result.owners)
 
   var bytes = List<u8>(), ends = List<Size>()
   for token in tokens {
@@ -83,20 +98,20 @@ pub fn letters_of(
 
   var letters = Letters {}, at = 0
   for token, end in ends {
-    invariant are_owned(letters, tokens.size)
+    invariant are_owned(letters, tokens.size) and are_rising(letters.owners)
+    invariant has_reached(letters.owners, ends, token, at)
 
     own = single(token)
     while at < end {
-      invariant are_owned(letters, tokens.size)
+      invariant are_owned(letters, tokens.size) and are_rising(letters.owners)
+      invariant has_reached(letters.owners, ends, token, at)
       decreases bytes.size - at
 
       whole = whole_chars(bytes[at..end])
       if not whole.is_empty() {
         match marks {
           :standard => letters.add_text(normalized(whole, rules), own)
-          :as_written => for char in whole.chars {
-            letters.add_text(normalized("{char}", rules), own)
-          }
+          :as_written => letters.add_text(normalized_singly(whole, rules), own)
         }
 
         at += whole.size
@@ -116,6 +131,14 @@ pub fn letters_of(
   }
 
   letters
+}
+
+// No letter begins after `token`, and one only runs past it if the tokens between have been read.
+spec fn has_reached(all_owners: [Span], ends: [Size], token: Int, at: Int) -> Bool {
+  every owners in all_owners {
+    owners.start <= token
+      and every passed in token..min(owners.end - 1, ends.size) { passed < 0 or ends[passed] <= at }
+  }
 }
 
 // Whether the place just before the letter at `at` is in the middle of a token.
@@ -160,14 +183,15 @@ fn Letters.add_cut_char(edit self, char: Char, take byte_owners: List<Size>, rul
   }
 }
 
-// Returns the token that has each of these bytes, looking from the token `from` on.
+// Returns the token that has each of these bytes, given that `from` has the first.
 fn owners_of(bytes: Span, ends: [Size], from: Size) -> List<Size> {
-  require bytes.start < bytes.end
-  claim result.size == bytes.size() and result[0] <= result[result.size - 1]
+  require bytes.start < bytes.end, from < ends.size
+  claim result.size == bytes.size() and result[0] == from
   claim every owner in result { from <= owner < ends.size }
+  claim every passed in from..result[result.size - 1] { ends[passed] < bytes.end }
 
-  var owners = List<Size>(), owner = from
-  for byte in bytes.start..bytes.end {
+  var owners = List.filled(1, from), owner = from
+  for byte in bytes.start + 1..bytes.end {
     while ends[owner] <= byte { owner += 1 }
     owners.push(owner)
   }
@@ -222,6 +246,10 @@ fn normalized(text: Str, rules: Rules) -> Text {
   }
 
   kept
+}
+
+fn normalized_singly(text: Str, rules: Rules) -> Text {
+  text.char_list().map(char => normalized("{char}", rules)).join("")
 }
 
 fn decomposed(text: Str, rules: Rules) -> Text {

@@ -78,6 +78,34 @@ pub spec fn reaches(links: [Link], side: Side, token: Int, others: Span) -> Bool
   }
 }
 
+// Cutting the lists just before these two tokens parts no link, and no character's bytes.
+pub spec fn is_clean_cut(links: [Link], source: Int, target: Int) -> Bool {
+  every link in links {
+    (link.source.end <= source and link.target.end <= target)
+      or (source <= link.source.start
+        and target <= link.target.start
+        and not (link.is_mid_char and source == link.source.start and target == link.target.start))
+  }
+}
+
+// Each cut up to these two tokens that was clean still is.
+pub spec fn keeps_clean_cuts(
+  before: [Link],
+  after: [Link],
+  last_source: Int,
+  last_target: Int,
+) -> Bool {
+  every source in 0..last_source + 1 {
+    every target in 0..last_target + 1 {
+      not is_clean_cut(before, source, target) or is_clean_cut(after, source, target)
+    }
+  }
+}
+
+pub spec fn ends_at(links: [Link], source: Span, target: Span) -> Bool {
+  links.last() is some(last) and last.source.end == source.end and last.target.end == target.end
+}
+
 pub fn Links.new(source_size: Size, target_size: Size) -> Links {
   Links { source_size, target_size, all: [] }
 }
@@ -88,19 +116,8 @@ pub fn Links.add(edit self, link: Link) {
   require link.fits(@source_size, @target_size)
   require if @all.last() is some(last) { link.follows(last) }
   claim @all.starts_with(old @all)
-  claim @all.last() is some(added)
-    and is_within(link.source, added.source)
-    and is_within(link.target, added.target)
-    and added.source.end == link.source.end
-    and added.target.end == link.target.end
-  claim if link.is_mid_char and (old @all).last() is some(last) {
-    @all[@all.size - 1].source.start <= last.source.end
-      and @all[@all.size - 1].target.start <= last.target.end
-  }
-
-  claim are_tied(@all, link.source, link.target)
-  claim identical(@all, old @all)
-    or (@all.size == old @all.size + 1 and @all[@all.size - 1].is_mid_char == link.is_mid_char)
+  claim are_tied(@all, link.source, link.target) and ends_at(@all, link.source, link.target)
+  claim link.is_mid_char or keeps_clean_cuts(old @all, @all, link.source.start, link.target.start)
   claim @source_size == old @source_size and @target_size == old @target_size
 
   var filled = link
@@ -118,16 +135,17 @@ pub fn Links.add_bytes(edit self, sources: [Size], targets: [Size]) {
   require sources.size == targets.size, sources.size > 0
   claim @all.starts_with(old @all)
   claim are_tied(@all, from_first_to_last(sources), from_first_to_last(targets))
+  claim ends_at(@all, from_first_to_last(sources), from_first_to_last(targets))
+  claim keeps_clean_cuts(old @all, @all, sources[0], targets[0])
   claim @source_size == old @source_size and @target_size == old @target_size
 
   @add(Link { source: single(sources[0]), target: single(targets[0]) })
   for byte in 1..sources.size {
     invariant @all.starts_with(old @all)
     invariant @source_size == old @source_size and @target_size == old @target_size
+    invariant keeps_clean_cuts(old @all, @all, sources[0], targets[0])
     invariant sources[0] <= sources[byte - 1] and targets[0] <= targets[byte - 1]
-    invariant @all.last() is some(last)
-      and last.source.end == sources[byte - 1] + 1
-      and last.target.end == targets[byte - 1] + 1
+    invariant ends_at(@all, single(sources[byte - 1]), single(targets[byte - 1]))
     invariant are_tied(
       @all,
       from_first_to_last(sources[..byte]),

@@ -1,7 +1,7 @@
 // Goes from matched letters back to tokens.
 
-import ./letters { Letters, are_owned, letters_of_both, unknown }
-import ./links { Link, Links, are_tied }
+import ./letters { Letters, are_owned, are_rising, letters_of_both, starts_token, unknown }
+import ./links { Link, Links, are_tied, ends_at, is_clean_cut }
 import ./matching { matching_runs }
 import ./rules { Rules }
 import ./runs { Region, Run, are_matches }
@@ -21,6 +21,9 @@ pub type Pairing {
   claim if @source.codes == @target.codes {
     @runs.size == 1 and @runs[0] == Run { source: 0, target: 0, size: @source.codes.size }
   }
+  claim if @source.codes == @target.codes {
+    keeps_shared_edges(@links.all, @source, @target, @source.codes.size)
+  }
   claim every run in @runs { is_linked(run, @links.all, @source, @target) }
   claim every token, flag in @is_source_altered {
     flag == is_altered(token, @source, @runs, :source)
@@ -35,6 +38,14 @@ pub spec fn is_linked(run: Run, links: [Link], source: Letters, target: Letters)
     source.owners.get(run.source + offset) is some(sources)
       and target.owners.get(run.target + offset) is some(targets)
       and are_tied(links, sources, targets)
+  }
+}
+
+// Wherever both lists start a token at the same letter, up to `end`, no link reaches across.
+pub spec fn keeps_shared_edges(links: [Link], source: Letters, target: Letters, end: Int) -> Bool {
+  every at in 1..end {
+    not (starts_token(source, at) and starts_token(target, at))
+      or is_clean_cut(links, source.owners[at].start, target.owners[at].start)
   }
 }
 
@@ -60,6 +71,12 @@ pub fn pair_tokens(source: [Text], target: [Text], rules: Rules) -> Pairing {
   var rest = Region.whole(source_letters.codes.size, target_letters.codes.size)
   for at, run in runs {
     invariant links.source_size == source.size and links.target_size == target.size
+    invariant if at > 0 and source_letters.codes == target_letters.codes {
+      rest.source.start == rest.source.end
+        and keeps_shared_edges(links.all, source_letters, target_letters, source_letters.codes.size)
+    }
+
+    invariant rest.source.end == source_letters.codes.size
     invariant every done in runs[..at] {
       is_linked(done, links.all, source_letters, target_letters)
     }
@@ -100,14 +117,32 @@ pub fn Pairing.flipped(self) -> Pairing {
 
 fn link_run(edit links: Links, source: Letters, target: Letters, run: Run) {
   proved require are_owned(source, links.source_size) and are_owned(target, links.target_size)
+  proved require are_rising(source.owners) and are_rising(target.owners)
   claim is_linked(run, links.all, source, target)
+  claim if run.source == 0 and run.target == 0 {
+    keeps_shared_edges(links.all, source, target, run.size)
+  }
+
   claim links.all.starts_with(old links.all)
   claim links.source_size == old links.source_size and links.target_size == old links.target_size
 
   var last: Link? = none
   for offset in 0..run.size {
     invariant links.all.starts_with(old links.all)
-    invariant if last is some(done) { are_tied(links.all, done.source, done.target) }
+    invariant if last is some(done) {
+      are_tied(links.all, done.source, done.target) and ends_at(links.all, done.source, done.target)
+    }
+
+    invariant if offset > 0 {
+      last is some(done)
+        and source.owners.get(run.source + offset - 1) == done.source
+        and target.owners.get(run.target + offset - 1) == done.target
+    }
+
+    invariant if run.source == 0 and run.target == 0 {
+      keeps_shared_edges(links.all, source, target, offset)
+    }
+
     invariant is_linked(Run { ..run, size: offset }, links.all, source, target)
 
     (i, j) = (run.source + offset, run.target + offset)
@@ -129,6 +164,7 @@ fn link_run(edit links: Links, source: Letters, target: Letters, run: Run) {
 
 // If one side of a gap between runs is nothing but unknown tokens, they stand for the other side.
 fn link_unknowns(edit links: Links, source: Letters, target: Letters, gap: Region) {
+  claim if gap.source.start == gap.source.end { identical(links, old links) }
   claim links.all.starts_with(old links.all)
   claim links.source_size == old links.source_size and links.target_size == old links.target_size
 

@@ -57,3 +57,33 @@ proof fn edges_are_unbound(found: [Group], linked: Links, group: Group) {
   claim not is_bound(linked.all, :target, group.target.start)
   claim not is_bound(linked.all, :target, group.target.end)
 }
+
+// A letter's group has the cut before it, and the only clean cut that it can have there is its
+// start.
+proof fn shared_edges_start_groups(found: [Group], paired: Pairing) {
+  require every group in found { is_smallest(group, paired.links.all) }
+  require if paired.source.codes == paired.target.codes {
+    every at in 0..paired.source.codes.size { are_grouped(found, paired, at, at) }
+  }
+
+  claim if paired.source.codes == paired.target.codes {
+    every at in 1..paired.source.codes.size { starts_group_if_edge(found, paired, at) }
+  }
+
+  if paired.source.codes == paired.target.codes {
+    prove every at in 1..paired.source.codes.size { starts_group_if_edge(found, paired, at) } by {
+      prove are_grouped(found, paired, at, at)
+      prove if is_clean_cut(
+        paired.links.all,
+        paired.source.owners[at].start,
+        paired.target.owners[at].start,
+      ) {
+        not parts_a_link(
+          paired.links.all,
+          paired.source.owners[at].start,
+          paired.target.owners[at].start,
+        )
+      }
+    }
+  }
+}
