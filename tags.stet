@@ -29,34 +29,132 @@ BadTag is Shown {
   }
 }
 
+// Every entity is placed, and those that didn't move exactly are the misfits.
+type Placed = Misfit
+
 pub fn Alignment.move_tags(self, tags: [Text], on_cut: OnCut) -> MovedTags
     fails WrongCount | BadTag {
+  claim succeeds == (tags.size == @source_size() and entities_in(tags) succeeds)
   claim if succeeds {
-    tags.size == @source_size() and result.tags.size == @target_size()
+    result.tags.size == @target_size()
+      and spell_out(result.tags, @placed(entities_in(tags), on_cut))
+      and result.misfits
+        == @placed(entities_in(tags), on_cut).filter(entity => entity.moved is not :exact(_))
   }
 
   if tags.size != @source_size() {
     fail WrongCount { labels: tags.size, tokens: @source_size() }
   }
 
-  var moved_tags = List<Text>.filled(@target_size(), "O"), misfits = List<Misfit>(), first_free = 0
-  for (kind, from) in entities_in(tags) {
+  entities = @placed(entities_in(tags), on_cut)
+  MovedTags {
+    tags: tags_for(entities, @target_size()),
+    misfits: entities.filter(entity => entity.moved is not :exact(_)),
+  }
+}
+
+fn Alignment.placed(self, entities: [(Str, Span)], on_cut: OnCut) -> List<Placed> {
+  proved require are_apart(entities)
+  claim result.size == entities.size
+  claim every at, entity in result {
+    entity.kind == entities[at].0
+      and entity.from == entities[at].1
+      and entity.moved == @move_span(entity.from, on_cut)
+  }
+
+  // An entity is tagged unless it has no span, or an earlier one has taken its first token.
+  claim every at, entity in result { entity.is_tagged == has_room(entity.moved, result[..at]) }
+
+  // That never happens to one that's exact, and so wouldn't be reported.
+  claim every entity in result { entity.moved is not :exact(_) or entity.is_tagged }
+
+  var placed = List<Placed>(), first_free = 0
+  for at, (kind, from) in entities {
+    invariant every done in placed {
+      tagged_span(done) is none or tagged_span(done) is some(to) and to.end <= first_free
+    }
+
+    invariant first_free == 0
+      or any done in placed { tagged_span(done) is some(to) and to.end == first_free }
+    invariant first_free == 0
+      or (at > 0
+        and is_reached(
+          @pairing.links.all,
+          Span { start: 0, end: entities[at - 1].1.end },
+          first_free - 1,
+        ))
+
     moved = @move_span(from, on_cut) catch _ { panic("an entity is made of source tokens") }
     var is_tagged = false
     if moved.span() is some(to) and to.start >= first_free {
-      moved_tags[to.start..to.end].fill("I-{kind}")
-      moved_tags[to.start] = "B-{kind}"
       (is_tagged, first_free) = (true, to.end)
     }
 
-    if moved is not :exact(_) { misfits.push(Misfit { kind, from, moved, is_tagged }) }
+    placed.push(Placed { kind, from, moved, is_tagged })
   }
 
-  MovedTags { tags: moved_tags, misfits }
+  placed
+}
+
+spec fn tagged_span(entity: Placed) -> Span? {
+  if entity.is_tagged { entity.moved.span() } else { none }
+}
+
+spec fn has_room(moved: MovedSpan, earlier: [Placed]) -> Bool {
+  moved.span() is some(to)
+    and not any other in earlier { tagged_span(other) is some(taken) and taken.end > to.start }
+}
+
+fn tags_for(entities: [Placed], token_count: Size) -> List<Text> {
+  proved require every at, entity in entities {
+    entity.is_tagged == has_room(entity.moved, entities[..at])
+  }
+
+  claim result.size == token_count and spell_out(result, entities)
+
+  var tags = List<Text>.filled(token_count, "O")
+  for at, entity in entities {
+    invariant spell_out(tags, entities[..at])
+
+    if entity.is_tagged and entity.moved.span() is some(to) {
+      tags[to.start..to.start + 1].fill("B-{entity.kind}")
+      tags[to.start + 1..to.end].fill("I-{entity.kind}")
+    }
+  }
+
+  tags
+}
+
+// Each tagged entity has a B- tag and then I- tags all through its span, and every other tag is O.
+spec fn spell_out(tags: [Text], entities: [Placed]) -> Bool {
+  every token, tag in tags {
+    (tag == "O" or any entity in entities { tagged_span(entity) is some(to) and to.has(token) })
+      and every entity in entities {
+        if tagged_span(entity) is some(to) and to.has(token) {
+          is_tag(tag, if token == to.start { 'B' } else { 'I' }, entity.kind)
+        }
+      }
+  }
+}
+
+spec fn is_tag(tag: [u8], role: u8, kind: [u8]) -> Bool { tag == [role, '-'] + kind }
+
+spec fn are_apart(entities: [(Str, Span)]) -> Bool {
+  (every entity in entities { 0 <= entity.1.start < entity.1.end })
+    and every at in 1..entities.size { entities[at - 1].1.end <= entities[at].1.start }
 }
 
 // An I- tag that has nothing of its kind to continue begins an entity, as it does in IOB1.
 fn entities_in(tags: [Text]) -> List<(Str, Span)> {
+  claim if succeeds { are_apart(result) }
+
+  // No tag is skipped.
+  claim if succeeds {
+    every token, tag in tags {
+      (tag == "O") == not result.any(entity => entity.1.has(token))
+    }
+  }
+
   var entities = List<(Str, Span)>()
   for token, tag in tags {
     if tag == "O" { continue }

@@ -55,6 +55,27 @@ test "neighboring entities stay apart, and I- may begin one" {
   expect moved.tags == tokens("B-X B-X B-Y-Z I-Y-Z O B-Y-Z")
 }
 
+table Tag | text: Str | kind: Str {
+  outside | "O"       | ""
+  begin_x | "B-X"     | "X"
+  in_x    | "I-X"     | "X"
+  begin_y | "B-Y"     | "Y"
+  in_y    | "I-Y"     | "Y"
+}
+
+test "a list's tags move to itself unchanged, but for an I- that continues nothing" (
+  drawn: List<Tag>,
+) {
+  words = List<Text>.filled(drawn.size, "a")
+  moved = align(words, words).move_tags(drawn.map(tag => copy tag.text), :refuse)
+  for at, tag in drawn {
+    is_new_kind = tag != :outside and (at == 0 or drawn[at - 1].kind != tag.kind)
+    expect moved.tags[at] == if is_new_kind { "B-{tag.kind}" } else { tag.text }
+  }
+
+  expect moved.misfits == []
+}
+
 test "tags of another scheme are an error, as are too few" {
   alignment = aligned("a b", "ab")
   expect alignment.move_tags(["O", each("S-PER", "B", "B-", "", "o")], :widen) fails BadTag {
