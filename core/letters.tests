@@ -32,6 +32,12 @@ test "each rule ignores only its own kind of difference" {
   expect spelled(tokens, rules: Rules { ..strict, ignore_punctuation: true }) == "E\u{301} ﬁ"
 }
 
+test "every curly quote is straightened" { expect spelled(["‘’‚‛", "“”„\u{201f}"]) == `''''|""""` }
+
+test "a vowel sign isn't an accent, and a symbol isn't punctuation" {
+  expect spelled(["का", "$1+2!"], rules: Rules { ignore_punctuation: true }) == "का|$1+2"
+}
+
 test "the ignored characters are taken as they're written" {
   expect spelled(["a-x_b", "X", "tm™"], rules: Rules { ignored_chars: "X-™" }) == "ax_b|tm"
 }
@@ -55,4 +61,17 @@ test "the ready-made markups" {
     == "play|ing|#|[cls]"
   expect spelled(["<s>", "▁a", "▁▁", "b"], Markup.sentence_piece(), strict) == " a|  |b"
   expect spelled(["-LRB-", "``", "x-LRB-", "''"], Markup.treebank()) == "(|\"|x-lrb-|\""
+}
+
+fn codes_of(words: Str, markup: Markup) -> List<u32> {
+  letters_of(words.words().map(word => copy word), markup, strict).codes
+}
+
+test "each markup's special and unknown tokens, and every bracket" {
+  expect codes_of("[CLS] [UNK] [MASK] [SEP] [PAD]", Markup.word_piece()) == [unknown, unknown]
+  expect codes_of("<s> <unk> <mask> </s> <pad>", Markup.sentence_piece()) == [unknown, unknown]
+  expect codes_of("<s> <unk> <mask> </s> <pad> <|endoftext|>", Markup.byte_level())
+    == [unknown, unknown]
+  expect spelled(["-RRB-", "-LSB-", "-RSB-", "-LCB-", "-RCB-", "`"], Markup.treebank())
+    == ")|[|]|\{|}|'"
 }

@@ -48,6 +48,28 @@ fn check(name: Str, source: [Text], target: [Text], first: Int, size: Int) {
   if groups.map(group => group.source) != expected { fail Mismatch { name } }
 }
 
+// Both lists cut every character into bytes, and each byte has to keep its own label.
+fn check_bytes() {
+  syllables =
+    List.filled_by(word_count / 3, at => "{Char.of(u32(0xac00 + at * at % 11_171)) else '?'}")
+  bytes = syllables.join("").bytes.map(byte => "<0x{byte.hex(2)}>")
+  rules = Rules { source: Markup.sentence_piece(), target: Markup.sentence_piece() }
+  labels = List.filled_by(bytes.size, token => token)
+  moved = align(bytes, bytes + ["7"], rules).move_labels(labels)
+  if not labels.all(token => moved.labels[token] == :exact(token)) {
+    fail Mismatch { name: "bytes" }
+  }
+}
+
+// A long passage of unknown tokens is one group, whose labels mustn't all go to every token.
+fn check_unknowns() {
+  known = ["a"] + List<Text>.filled(word_count / 4, "東京") + ["b"]
+  unknown = ["a"] + List<Text>.filled(word_count / 2, "[UNK]") + ["b"]
+  moved =
+    timed("unknown tokens", known, unknown).move_labels(List.filled_by(known.size, token => token))
+  if moved.lost != [] { fail Mismatch { name: "unknown tokens" } }
+}
+
 fn main() {
   words = book(1)
   check("the same text", words, pieces(words), 0, word_count)
@@ -68,4 +90,7 @@ fn main() {
   if align(words, [words.join(" ")]).move_tags(tags, :widen).misfits.size != word_count {
     fail Mismatch { name: "tags" }
   }
+
+  check_bytes()
+  check_unknowns()
 }

@@ -96,6 +96,17 @@ test "half a character at the end of a list matches nothing" {
   expect not aligned("a", "a ðŁĺ", gpt2()).is_same_text()
 }
 
+test "a stray byte matches only the same stray byte" {
+  expect described("Ã", "<0xC3>", gpt2_to_llama()) == "Ã=<0xC3>"
+  expect described("Ã", "<0xC4>", gpt2_to_llama()) == "<Ã ><0xC4>"
+  expect described("÷", "<0xF7>", llama()) == "<÷ ><0xF7>"
+}
+
+test "a cut character that's ignored ties no tokens together" {
+  // The character between the letters is a no-break space.
+  expect described("aÂ łb", "a <0xC2> <0xA0> b", gpt2_to_llama()) == "aÂ=a łb=b ><0xC2> ><0xA0>"
+}
+
 test "every token with a byte of an extra character is altered" {
   starts_extra = aligned("ab", "ðŁĺ Ģab", gpt2())
   expect starts_extra.move_span(span(0, 1), :refuse) == :altered(span(1, 2))

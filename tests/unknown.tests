@@ -21,6 +21,23 @@ test "one at the end of an excerpt doesn't swallow the rest of the text" {
   expect described("we all ♥ dogs", "[UNK] dogs", bert()) == "dogs=dogs <we <all <♥ >[UNK]"
 }
 
+test "the rule for the ends of the text is the same in either list" {
+  rules = Rules { source: Markup.word_piece() }
+  expect described("i [UNK]", "I ♥ my dog", rules) == "i=I <[UNK] >♥ >my >dog"
+  expect described("to [UNK] [UNK]", "to 東京", rules) == "to=to [UNK]+[UNK]=東京"
+}
+
+test "in a group of several, the first has all the labels, and the rest have the last" {
+  alignment = aligned("to 東京 都 in", "to [UNK] [UNK] [UNK] in", bert())
+  expect alignment.move_labels([1, 2, 3, 4]).labels
+    == [:exact(1), :conflict([2, 3]), :altered(3), :altered(3), :exact(4)]
+}
+
+test "one stands for all the tokens that share the characters in its place" {
+  rules = Rules { source: Markup.byte_level(), target: Markup.word_piece() }
+  expect described("a ðŁĺ ĢðŁĺ ģ", "a [UNK]", rules) == "a=a ðŁĺ+ĢðŁĺ+ģ=[UNK]"
+}
+
 test "one with nothing in its place is unmatched" {
   expect described("a b", "a [UNK] b", bert()) == "a=a b=b >[UNK]"
 }
