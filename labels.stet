@@ -54,6 +54,7 @@ WrongCount is Shown {
 // A token that the target cuts in pieces gives its label to each of them.
 pub fn Alignment.move_labels<L: Copy + Equal>(self, labels: [L]) -> MovedLabels<L>
     fails WrongCount {
+  claim never panics
   claim succeeds == (labels.size == @source_size())
   claim if succeeds {
     result.labels.size == @target_size() and result.lost == @unmatched_source

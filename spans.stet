@@ -38,6 +38,7 @@ BadSpan is Shown {
 pub fn Alignment.move_span(self, from: Span, on_cut: OnCut) -> MovedSpan fails BadSpan {
   spec links = @pairing.links.all
 
+  claim never panics
   claim succeeds == (0 <= from.start <= from.end <= @source_size())
   claim if succeeds {
     (result is :unmatched) == not links.any(link => overlaps(link.source, from))

@@ -34,6 +34,7 @@ type Placed = Misfit
 
 pub fn Alignment.move_tags(self, tags: [Text], on_cut: OnCut) -> MovedTags
     fails WrongCount | BadTag {
+  claim never panics
   claim succeeds == (tags.size == @source_size() and entities_in(tags) succeeds)
   claim if succeeds {
     result.tags.size == @target_size()
@@ -54,7 +55,13 @@ pub fn Alignment.move_tags(self, tags: [Text], on_cut: OnCut) -> MovedTags
 }
 
 fn Alignment.placed(self, entities: [(Str, Span)], on_cut: OnCut) -> List<Placed> {
-  proved require are_apart(entities)
+  proved require are_apart(entities, @source_size())
+  claim never panics
+  claim every entity in result {
+    tagged_span(entity) is none
+      or tagged_span(entity) is some(to) and 0 <= to.start < to.end <= @target_size()
+  }
+
   claim result.size == entities.size
   claim every at, entity in result {
     entity.kind == entities[at].0
@@ -139,14 +146,14 @@ spec fn spell_out(tags: [Text], entities: [Placed]) -> Bool {
 
 spec fn is_tag(tag: [u8], role: u8, kind: [u8]) -> Bool { tag == [role, '-'] + kind }
 
-spec fn are_apart(entities: [(Str, Span)]) -> Bool {
-  (every entity in entities { 0 <= entity.1.start < entity.1.end })
+spec fn are_apart(entities: [(Str, Span)], token_count: Int) -> Bool {
+  (every entity in entities { 0 <= entity.1.start < entity.1.end <= token_count })
     and every at in 1..entities.size { entities[at - 1].1.end <= entities[at].1.start }
 }
 
 // An I- tag that has nothing of its kind to continue begins an entity, as it does in IOB1.
 fn entities_in(tags: [Text]) -> List<(Str, Span)> {
-  claim if succeeds { are_apart(result) }
+  claim if succeeds { are_apart(result, tags.size) }
 
   // No tag is skipped.
   claim if succeeds {
