@@ -83,10 +83,11 @@ pub fn Alignment.move_span(self, from: Span, on_cut: OnCut) -> MovedSpan fails B
 
   to = @pairing.links.targets_of(from) else return :unmatched
   room = @pairing.links.room_for(from)
+
+  // A token is cut just when `to` reaches outside its room, and then one at its edge is.
   prove if is_within(to, room) { not cuts_a_token(links, from) }
   prove if to.start < room.start { is_cut(links, from, to.start) }
   prove if to.end > room.end { is_cut(links, from, to.end - 1) }
-  prove cuts_a_token(links, from) == not is_within(to, room)
   prove every token in 0..@target_size() {
     not is_reached(links, from, token) or is_cut(links, from, token) or room.has(token)
   }

@@ -120,9 +120,7 @@ fn tags_for(entities: [Placed], token_count: Size) -> List<Text> {
   claim result.size == token_count and spell_out(result, entities)
 
   var tags = List<Text>.filled(token_count, "O")
-  for at, entity in entities {
-    invariant spell_out(tags, entities[..at])
-
+  for entity in entities {
     if entity.is_tagged and entity.moved.span() is some(to) {
       tags[to.start..to.start + 1].fill("B-{entity.kind}")
       tags[to.start + 1..to.end].fill("I-{entity.kind}")

@@ -67,7 +67,6 @@ pub fn smallest_groups(links: Links) -> List<Group> {
 
   var groups = List<Group>(), next = 0
   while next < links.all.size {
-    invariant keep_links_whole(groups, links.all[..next])
     invariant if next < links.all.size {
       (next == 0 or not links.all[next].is_mid_char) and every group in groups {
         group.source.end <= links.all[next].source.start
@@ -103,6 +102,7 @@ fn group_from(links: Links, start: Size) -> (Group, Size) {
   first = links.all[start]
   var group = Group { source: first.source, target: first.target }, end = start + 1
   while links.all.get(end) is some(next) and next.joins(links.all[end - 1]) {
+    // The group so far can't be cut, and the next link leaves no place to cut after it.
     invariant is_smallest(group, links.all)
     decreases links.all.size - end
 

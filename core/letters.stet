@@ -98,7 +98,6 @@ pub fn letters_of(
 
   var letters = Letters {}, at = 0
   for token, end in ends {
-    invariant are_owned(letters, tokens.size) and are_rising(letters.owners)
     invariant has_reached(letters.owners, ends, token, at)
 
     own = single(token)

@@ -141,10 +141,6 @@ pub fn Links.add_bytes(edit self, sources: [Size], targets: [Size]) {
 
   @add(Link { source: single(sources[0]), target: single(targets[0]) })
   for byte in 1..sources.size {
-    invariant @all.starts_with(old @all)
-    invariant @source_size == old @source_size and @target_size == old @target_size
-    invariant keeps_clean_cuts(old @all, @all, sources[0], targets[0])
-    invariant sources[0] <= sources[byte - 1] and targets[0] <= targets[byte - 1]
     invariant ends_at(@all, single(sources[byte - 1]), single(targets[byte - 1]))
     invariant are_tied(
       @all,

@@ -70,15 +70,15 @@ pub fn pair_tokens(source: [Text], target: [Text], rules: Rules) -> Pairing {
   var links = Links.new(source.size, target.size)
   var rest = Region.whole(source_letters.codes.size, target_letters.codes.size)
   for at, run in runs {
-    invariant links.source_size == source.size and links.target_size == target.size
+    // Links are only ever added, so a run that's linked stays so.
+    invariant every done in runs[..at] {
+      is_linked(done, links.all, source_letters, target_letters)
+    }
+
+    // The same letters are one run, which leaves no gap for unknown tokens.
     invariant if at > 0 and source_letters.codes == target_letters.codes {
       rest.source.start == rest.source.end
         and keeps_shared_edges(links.all, source_letters, target_letters, source_letters.codes.size)
-    }
-
-    invariant rest.source.end == source_letters.codes.size
-    invariant every done in runs[..at] {
-      is_linked(done, links.all, source_letters, target_letters)
     }
 
     link_unknowns(edit links, source_letters, target_letters, rest.before(run))
@@ -204,12 +204,6 @@ fn altered_tokens(letters: Letters, runs: [Run], side: Side, token_count: Size) 
   is_in_run = matched_letters(runs, side, letters.codes.size)
   var flags = List.filled(token_count, false)
   for at, owners in letters.owners {
-    invariant every token, flag in flags {
-      flag == any done in 0..at {
-        letters.owners[done].has(token) and (letters.codes[done] == unknown or not is_in_run[done])
-      }
-    }
-
     if not is_in_run[at] or letters.codes[at] == unknown {
       flags[owners.start..owners.end].fill(true)
     }
@@ -223,9 +217,7 @@ fn matched_letters(runs: [Run], side: Side, letter_count: Size) -> List<Bool> {
   claim every letter, flag in result { flag == is_matched(letter, runs, side) }
 
   var flags = List.filled(letter_count, false)
-  for at, run in runs {
-    invariant every letter, flag in flags { flag == is_matched(letter, runs[..at], side) }
-
+  for run in runs {
     flags[run.start(side)..run.start(side) + run.size].fill(true)
   }
 

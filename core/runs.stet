@@ -37,12 +37,7 @@ pub fn passes_check(runs: [Run], source: [u32], target: [u32]) -> Bool {
   claim if result { are_matches(runs, source, target) }
 
   var source_end = 0, target_end = 0
-  for at, run in runs {
-    invariant are_matches(runs[..at], source, target)
-    invariant every done in runs[..at] {
-      done.source + done.size <= source_end and done.target + done.size <= target_end
-    }
-
+  for run in runs {
     if run.source < source_end or run.target < target_end { return false }
     (source_end, target_end) = (run.source + run.size, run.target + run.size)
     if source_end > source.size or target_end > target.size { return false }

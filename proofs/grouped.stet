@@ -38,11 +38,6 @@ proof fn tied_tokens_are_grouped(found: [Group], linked: Links, sources: Span, t
     is_within(sources, group.source) and is_within(targets, group.target)
   }
 
-  prove reaches(linked.all, :source, sources.start, targets)
-  prove any group in found {
-    overlaps(group.source, sources) and overlaps(group.target, targets)
-  }
-
   if found.first_where(group => overlaps(group.source, sources) and overlaps(group.target, targets))
       is some(group) {
     edges_are_unbound(found, linked, group)
@@ -72,7 +67,6 @@ proof fn shared_edges_start_groups(found: [Group], paired: Pairing) {
 
   if paired.source.codes == paired.target.codes {
     prove every at in 1..paired.source.codes.size { starts_group_if_edge(found, paired, at) } by {
-      prove are_grouped(found, paired, at, at)
       prove if is_clean_cut(
         paired.links.all,
         paired.source.owners[at].start,

@@ -45,7 +45,6 @@ proof fn start_the_same(paired: Pairing, from: Span, to: Span, i: Int, j: Int) {
   } else if j > 0 and not is_matched(j - 1, paired.runs, :target) {
     start_the_same(paired, from, to, i, j - 1)
   } else if i > 0 or j > 0 {
-    step_back(paired, i, j)
     are_both_in_or_out(
       paired.links.all,
       paired.source.owners[i - 1],
@@ -62,34 +61,10 @@ spec fn is_in_step(run: Run, i: Int, j: Int) -> Bool {
   min(max(i - run.source, 0), run.size) == min(max(j - run.target, 0), run.size)
 }
 
-// If the letters before two places that are in step are both matched, it's with each other.
-proof fn step_back(paired: Pairing, i: Int, j: Int) {
-  require 0 <= i, 0 <= j, i > 0 or j > 0
-  require i == 0 or is_matched(i - 1, paired.runs, :source)
-  require j == 0 or is_matched(j - 1, paired.runs, :target)
-  require every run in paired.runs { is_in_step(run, i, j) }
-  claim 0 < i <= paired.source.codes.size and 0 < j <= paired.target.codes.size
-  claim any run in paired.runs {
-    run.source < i <= run.source + run.size and i - run.source == j - run.target
-  }
-
-  claim paired.source.codes[i - 1] == paired.target.codes[j - 1]
-  claim are_tied(paired.links.all, paired.source.owners[i - 1], paired.target.owners[j - 1])
-  claim every run in paired.runs { is_in_step(run, i - 1, j - 1) }
-}
-
 proof fn are_both_in_or_out(links: [Link], sources: Span, targets: Span, from: Span, to: Span) {
   require are_tied(links, sources, targets)
   require loses_nothing(links, from, to), adds_nothing(links, from, to)
   claim overlaps(sources, from) == overlaps(targets, to)
-
-  prove if overlaps(sources, from) {
-    reaches(links, :source, max(sources.start, from.start), targets)
-  }
-
-  prove if overlaps(targets, to) {
-    reaches(links, :target, max(targets.start, to.start), sources)
-  }
 }
 
 proof fn unaltered_means_same(paired: Pairing) {
@@ -100,8 +75,6 @@ proof fn unaltered_means_same(paired: Pairing) {
   if not paired.is_source_altered.has(true) and not paired.is_target_altered.has(true) {
     from = Span { start: 0, end: paired.links.source_size }
     to = Span { start: 0, end: paired.links.target_size }
-    prove every token in 0..from.end { not paired.is_source_altered[token] }
-    prove every token in 0..to.end { not paired.is_target_altered[token] }
     have_same_text(paired, from, to)
     all_tokens_have_all_letters(source, from.end, source.codes.size)
     all_tokens_have_all_letters(target, to.end, target.codes.size)
