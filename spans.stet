@@ -22,6 +22,8 @@ pub type MovedSpan =
 
 // Where the span went, however well it fits.
 pub fn MovedSpan.span(self) -> Span? {
+  claim (result is none) == (self is :vanished | :refused | :unmatched)
+
   match self {
     :exact(moved) | :altered(moved) | :widened(moved) | :narrowed(moved) => moved
     :vanished | :refused | :unmatched => none
