@@ -7,6 +7,11 @@
 - **What do spans count?** Tokens. For offsets in characters, the caller makes each character a token.
 - **Should a word that was replaced be grouped with its replacement?** Only if they share enough
   characters. "dog" and "cat" in the same place are both unmatched.
+- **Can half a character move exactly?** Yes, if the other list has the very same character and cuts
+  it at the same byte. If it's only the same by the rules, as É and é are, its bytes don't correspond:
+  each of its tokens shares text with all of the other list's, so a span that ends in it is cut.
+- **Does rule 3 cover a character that's ignored or matches nothing?** Its two halves disagree there.
+  It's read as being about matched characters, so the bytes of any other may be in different groups.
 
 ## Rules that must always hold
 1. Each of my tokens is in exactly one group, or else is listed as unmatched.
@@ -32,6 +37,9 @@
 - Unknown tokens take the other list's tokens in their place one for one if the counts agree, and
   otherwise as one group. At either end of the text, where a list may have been cut short, they
   stay unmatched unless the counts agree or the other list has just one token there.
+- If such a group has several tokens in both lists, the target's first shares text with all of the
+  source's, and the source's last with all of the target's. Nothing in it moves as exact.
+- A token with no text that's between two bytes of one character goes with the later byte.
 - A byte that's no part of a character matches only the same stray byte.
 - An I- tag with nothing to continue begins an entity. If two entities are widened into one token,
   the first keeps it, and the whole of the second is left out and reported.

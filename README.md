@@ -95,16 +95,35 @@ a "hat" in its place, and a respelled word can take in a neighbor that the other
 come out as inexact. Where the lists differ and a word is repeated, the wrong copy can be chosen, and
 that isn't reported.
 
+If both lists cut the same character into bytes, labels and spans follow the bytes, and the
+character's tokens are still one group.
+
 Time and memory grow about in proportion to the text. 200,000 words take 0.1 s if the texts are the
 same, 0.5 s if one word in 50 is respelled, and 3.5 s if they're unrelated, in at most 250 MB.
 
 ## What's proved
-These hold for any tokens and rules, given which tokens were found to share text. Finding that is
-only tested.
+The proofs start from each list's *letters*, which are the characters that remain once the rules
+have been applied. Reading those from the tokens is only tested. These hold for any tokens and rules,
+at any length:
+
 - Every token is in exactly one group or is listed once as unmatched. No group is empty on either
   side, and groups never cross.
-- Tokens that share text are in the same group, and no group can be trimmed or split without
-  parting two that do.
+- All the tokens that have a matched letter, or a byte of it, are in one group.
+- If the lists have the same letters, each is grouped with the one in its place, and a group starts
+  at every letter where both lists start a token.
+- `is_same_text()` is true exactly when they have the same letters and no unknown token.
+- An exact span has the same letters as yours. A character that a span has only some bytes of counts
+  as being in it.
+- A span that cuts no token, or a label with no conflict, is `:altered` exactly when one of its tokens
+  in either list has a letter that's unmatched or unknown.
+- An entity that doesn't move exactly is in `misfits`, and no other is. One is left out of the tags
+  only if it has no span or an earlier one took its first token, and never if it's exact. The rest
+  are written in full, and every other tag is `O`. Each source tag but `O` is in some entity.
+- Moving a span, labels or tags never panics.
+
+These hold given which tokens were found to share text. Each token of a matched letter is proved
+to be paired with a token of its match. That no pair is missing or extra is otherwise only tested.
+- No group can be trimmed or split without parting two tokens that share text or a character.
 - A span is widened, narrowed or refused exactly when a target token has text from both inside and
   outside it, and as you chose. It's then never called exact.
 - An exact, altered or widened span has every target token that shares text with yours. An exact,
@@ -112,12 +131,19 @@ only tested.
   only those that do.
 - A target token gets every label of the source tokens that it shares text with, and no other, and
   has a conflict exactly when they differ. The lost labels are those of the unmatched source tokens.
-  This is proved for labels that are Ints.
+
+What's said of labels is proved for labels that are Ints.
+
+## What's checked on every call
+Where the lists' letters differ, the search for matches isn't proved. `align` checks that the matches
+are equal letters and are in order, and panics if they aren't. The proofs above rest on that check.
 
 ## What's only tested
-- Applying the rules and matching the characters. Short matches are compared with a search of every
-  possibility, and test/large.stet runs texts as long as a book. That matches come in order is also
-  checked on every call.
-- Telling `:exact` from `:altered`, and so that an exact span has the same text as yours.
-- Moving BIO tags.
-- That no call panics.
+- Reading the letters, and so that two cuts of one text have the same ones.
+- That the matches are good ones where the texts differ. Short ones are compared with a search of
+  every possibility, and test/large.stet runs texts as long as a book.
+- Which bytes of a cut character go together. tests/model.tests compares groups, labels and spans
+  with where each byte went, for every pair of tokenizers.
+- What an unknown token stands for.
+- Reading BIO tags: which are refused, where an entity ends, and its kind.
+- That `align` and `flipped` never panic, and that every call ends.
