@@ -27,10 +27,13 @@ test "the rule for the ends of the text is the same in either list" {
   expect described("to [UNK] [UNK]", "to 東京", rules) == "to=to [UNK]+[UNK]=東京"
 }
 
-test "in a group of several, the first has all the labels, and the rest have the last" {
+test "in a group of several, any unknown token may be any of the words" {
   alignment = aligned("to 東京 都 in", "to [UNK] [UNK] [UNK] in", bert())
   expect alignment.move_labels([1, 2, 3, 4]).labels
-    == [:exact(1), :conflict([2, 3]), :altered(3), :altered(3), :exact(4)]
+    == [:exact(1), :conflict([2, 3]), :conflict([2, 3]), :conflict([2, 3]), :exact(4)]
+  expect alignment.move_span(each(span(1, 2), span(2, 3)), :widen) == :widened(span(1, 4))
+  expect alignment.move_span(span(2, 3), :narrow) == :vanished
+  expect alignment.move_span(span(1, 3), :refuse) == :altered(span(1, 4))
 }
 
 test "one stands for all the tokens that share the characters in its place" {
