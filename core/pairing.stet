@@ -162,6 +162,10 @@ fn link_run(edit links: Links, source: Letters, target: Letters, run: Run) {
   }
 }
 
+// Each token of an unknown group gets all of its labels, which takes memory in proportion to the
+// group's size squared. So a group isn't made if both lists would have more tokens in it than this.
+const max_unknown_group = 64
+
 // If one side of a gap between runs is nothing but unknown tokens, they stand for the other side.
 fn link_unknowns(edit links: Links, source: Letters, target: Letters, gap: Region) {
   claim if gap.source.start == gap.source.end { identical(links, old links) }
@@ -181,10 +185,9 @@ fn link_unknowns(edit links: Links, source: Letters, target: Letters, gap: Regio
   if sources.size == targets.size {
     for at, tokens in sources { links.add(Link { source: tokens, target: targets[at] }) }
   } else if is_enclosed or known_count == 1 {
-    // These two make one group. Linking every pair would give every token all of the labels, which
-    // in a long passage would take memory in proportion to its size squared.
-    links.add(Link { source: covering(sources), target: targets[0] })
-    links.add(Link { source: sources[sources.size - 1], target: covering(targets) })
+    // There's no telling which stands for which, so each may have text from any of the others.
+    all = Link { source: covering(sources), target: covering(targets) }
+    if min(all.source.size(), all.target.size()) <= max_unknown_group { links.add(all) }
   }
 }
 

@@ -61,13 +61,14 @@ fn check_bytes() {
   }
 }
 
-// A long passage of unknown tokens is one group, whose labels mustn't all go to every token.
-fn check_unknowns() {
-  known = ["a"] + List<Text>.filled(word_count / 4, "東京") + ["b"]
+// A long passage of unknown tokens can take the labels of a few words. Those of many words mustn't
+// all go to every token, and are reported as lost.
+fn check_unknowns(words: Size, lost: Size) {
+  known = ["a"] + List<Text>.filled(words, "東京") + ["b"]
   unknown = ["a"] + List<Text>.filled(word_count / 2, "[UNK]") + ["b"]
   moved =
     timed("unknown tokens", known, unknown).move_labels(List.filled_by(known.size, token => token))
-  if moved.lost != [] { fail Mismatch { name: "unknown tokens" } }
+  if moved.lost.size != lost { fail Mismatch { name: "unknown tokens" } }
 }
 
 fn main() {
@@ -92,5 +93,6 @@ fn main() {
   }
 
   check_bytes()
-  check_unknowns()
+  check_unknowns(words: 64, lost: 0)
+  check_unknowns(words: word_count / 4, lost: word_count / 4)
 }

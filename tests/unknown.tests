@@ -36,6 +36,13 @@ test "in a group of several, any unknown token may be any of the words" {
   expect alignment.move_span(span(1, 3), :refuse) == :altered(span(1, 4))
 }
 
+test "more than 64 in both lists aren't grouped, unless the counts agree" {
+  (words, unknowns) = (each(64, 65, 200), each(64, 65, 200))
+  alignment = aligned("a {"東京 ".repeat(words)}b", "a {"[UNK] ".repeat(unknowns)}b", bert())
+  expect alignment.unmatched_source.size
+    == if words == unknowns or min(words, unknowns) == 64 { 0 } else { words }
+}
+
 test "one stands for all the tokens that share the characters in its place" {
   rules = Rules { source: Markup.byte_level(), target: Markup.word_piece() }
   expect described("a ðŁĺ ĢðŁĺ ģ", "a [UNK]", rules) == "a=a ðŁĺ+ĢðŁĺ+ģ=[UNK]"
