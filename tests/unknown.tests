@@ -9,6 +9,11 @@ test "an unknown token stands for what the other list has in its place" {
     == "a♥b=▁a+<unk>+b c=▁c"
 }
 
+test "a lone letter between two of them is matched, and so is the rest of its word" {
+  expect described("a b♥c♥ d", "▁a ▁b <unk> c <unk> ▁d", Rules { target: Markup.sentence_piece() })
+    == "a=▁a b♥c♥=▁b+<unk>+c+<unk> d=▁d"
+}
+
 test "several are paired one for one if the counts agree, and are otherwise one group" {
   expect described("東 京 to", "[UNK] [UNK] to", bert()) == "東=[UNK] 京=[UNK] to=to"
   expect described("to 東京", "to [UNK] [UNK]", bert()) == "to=to 東京=[UNK]+[UNK]"
