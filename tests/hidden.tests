@@ -70,3 +70,16 @@ test "a word's label and span go to its own tokens, and to no other word's unann
     }
   }
 }
+
+test "no token is left unmatched, whatever a tokenizer hides" (seed: u64) {
+  var rng = random.new(seed)
+  words = words_with_strangers(edit rng, rng.below(6))
+  pieces = each(Hides.all).cut(words).tokens
+  alignment = if each(true, false) {
+    align(words, pieces, rules)
+  } else {
+    align(pieces, words, rules)
+  }
+
+  expect alignment.unmatched_source == [] and alignment.unmatched_target == []
+}
