@@ -5,7 +5,7 @@
 // end of some later word as from "then", and would scatter an excerpt over a whole document. So a
 // match has a score, which also counts how well it respects the tokens.
 
-import ./letters { Letters }
+import ./letters { Letters, unknown }
 import ./runs { Region, Run }
 import ./span { Span }
 
@@ -23,7 +23,8 @@ const run_cost = 9
 const cut_costs = [0, 8, 10]
 
 // Skipping a letter costs this much while the other text is in the middle of a token, so that a
-// token isn't stretched over a long passage for the sake of a letter or two.
+// token isn't stretched over a long passage for the sake of a letter or two. An unknown token is
+// skipped for free, since it may well stand for a part of that token.
 const stretch_cost = 1
 
 // This is far below any real score, and leaves room to add to it or subtract from it.
@@ -79,6 +80,8 @@ fn fill_table(source: Letters, target: Letters, region: Region) -> (List<Steps>,
   width = region.target.size() + 1
   source_cuts = cuts_in(source, region.source, region.precedes_run)
   target_cuts = cuts_in(target, region.target, region.precedes_run)
+  source_stretches = stretches_in(source, region.source)
+  target_stretches = stretches_in(target, region.target)
 
   var steps = List<Steps>()
   var above = List.filled(width, Scores { in_run: impossible, in_gap: impossible })
@@ -102,10 +105,10 @@ fn fill_table(source: Letters, target: Letters, region: Region) -> (List<Steps>,
 
       // A skip wins a tie, so that of two equally good matches the earlier is taken.
       in_gap = max(in_gap, in_run - cut_costs[source_cut + target_cuts[column]])
-      skipping_source = above[column].in_gap - stretch_cost * target_cuts[column]
+      skipping_source = above[column].in_gap - source_stretches[row] * target_cuts[column]
       if skipping_source >= in_gap { (in_gap, step.gap) = (skipping_source, :skip_source) }
       if column > 0 {
-        skipping_target = current[column - 1].in_gap - stretch_cost * source_cut
+        skipping_target = current[column - 1].in_gap - target_stretches[column] * source_cut
         if skipping_target >= in_gap { (in_gap, step.gap) = (skipping_target, :skip_target) }
       }
 
@@ -126,6 +129,12 @@ fn cuts_in(letters: Letters, span: Span, precedes_run: Bool) -> List<u8> {
     List.filled_by(span.size() + 1, at => u8(Int(letters.is_inside_token(span.start + at))))
   if not precedes_run { cuts[span.size()] = 0 }
   cuts
+}
+
+// Returns, for each place in the span, the stretch cost of the letter just before it.
+fn stretches_in(letters: Letters, span: Span) -> List<Int> {
+  codes = letters.codes[span.start..span.end]
+  [0] + codes.map(code => if code == unknown { 0 } else { stretch_cost })
 }
 
 fn start_cost(cuts: Int) -> Int { run_cost + cut_costs[cuts] }

@@ -2,7 +2,7 @@ import ./letters { letters_of }
 import ./rules { Markup, Rules }
 
 fn letters_in(words: Str) -> Letters {
-  letters_of(words.words().map(word => copy word), Markup {}, Rules {})
+  letters_of(words.words().map(word => copy word), Markup { unknown_tokens: ["?"] }, Rules {})
 }
 
 fn best_runs(source: Letters, target: Letters) -> List<Run> {
@@ -66,24 +66,30 @@ fn run_score(source: Letters, target: Letters, run: Run) -> Int {
 fn skip_score(source: Letters, target: Letters, i: Int, j: Int, to_i: Int, to_j: Int) -> Int {
   var costs = List<Int>()
   if i < to_i {
-    costs.push(skip_score(source, target, i + 1, j, to_i, to_j) - Int(target.is_inside_token(j)))
+    stretches = target.is_inside_token(j) and source.codes[i] != unknown
+    costs.push(skip_score(source, target, i + 1, j, to_i, to_j) - Int(stretches))
   }
 
   if j < to_j {
-    costs.push(skip_score(source, target, i, j + 1, to_i, to_j) - Int(source.is_inside_token(i)))
+    stretches = source.is_inside_token(i) and target.codes[j] != unknown
+    costs.push(skip_score(source, target, i, j + 1, to_i, to_j) - Int(stretches))
   }
 
   costs.max() else 0
 }
 
-// Each is a letter, a or b, and whether a token ends after it.
-type Pieces = List<(Bool, Bool)> where it.size <= 6
+table Letter | text: Str {
+  a          | "a"
+  b          | "b"
+  hidden     | " ? "
+}
+
+// Each is a letter, and whether a token ends after it.
+type Pieces = List<(Letter, Bool)> where it.size <= 6
 
 fn letters_from(pieces: Pieces) -> Letters {
   var words = ""
-  for (is_a, is_last) in pieces {
-    words.add("{if is_a { "a" } else { "b" }}{if is_last { " " } else { "" }}")
-  }
+  for (letter, is_last) in pieces { words.add("{letter.text}{if is_last { " " } else { "" }}") }
 
   letters_in(words)
 }
