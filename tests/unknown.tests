@@ -63,6 +63,12 @@ test "one beside a token that matches nothing stands for nothing" {
     == "a=a b=b <7 <[UNK] >♥"
 }
 
+test "one also stands for the other list's unknown tokens, and whatever is around them" {
+  rules = Rules { source: Markup.word_piece(), target: Markup.sentence_piece() }
+  expect described("a [UNK] b", "▁a ▁x <unk> y ▁b", rules) == "a=▁a [UNK]=▁x+<unk>+y b=▁b"
+  expect described("a [UNK] [UNK] b", "▁a <unk> ▁b", rules) == "a=▁a [UNK]+[UNK]=<unk> b=▁b"
+}
+
 test "what moves through an unknown token is never exact" {
   both = Rules { source: Markup.word_piece(), target: Markup.word_piece() }
   alignment = aligned(each("I ♥ it", "i [UNK] it"), "i [UNK] it", both)
