@@ -2,7 +2,7 @@
 // the word that each token really came from.
 
 import random { Rng }
-import tokalign { Markup, Rules, align }
+import tokalign { Alignment, Markup, Rules, align }
 import ./helpers { span }
 
 const strange = '東'
@@ -50,36 +50,31 @@ fn Hides.pieces(self, word: Str) -> List<Text> {
   pieces
 }
 
-const rules = Rules { source: Markup.word_piece(), target: Markup.word_piece() }
+fn two_cuts(seed: u64, first: Hides, second: Hides) -> (Cut, Cut, Alignment) {
+  var rng = random.new(seed)
+  words = words_with_strangers(edit rng, rng.below(6))
+  (source, target) = (first.cut(words), second.cut(words))
+  rules = Rules { source: Markup.word_piece(), target: Markup.word_piece() }
+  (source, target, align(source.tokens, target.tokens, rules))
+}
 
 test "a word's label and span go to its own tokens, and to no other word's unannounced" (
   seed: u64,
 ) {
-  var rng = random.new(seed)
-  words = words_with_strangers(edit rng, rng.below(6))
-  target = each(Hides.all).cut(words)
-  alignment = align(words, target.tokens, rules)
-  for token, moved in alignment.move_labels(List.filled_by(words.size, at => at)).labels {
+  (source, target, alignment) = two_cuts(seed, each(Hides.all), each(Hides.all))
+  for token, moved in alignment.move_labels(source.words).labels {
     if moved.label() is some(label) { expect label == target.words[token] }
     if moved is :conflict(labels) { expect labels.has(target.words[token]) }
   }
 
-  for word in 0..words.size {
-    if alignment.move_span(span(word, word + 1), :narrow).span() is some(to) {
+  for token, word in source.words {
+    if alignment.move_span(span(token, token + 1), :narrow).span() is some(to) {
       expect target.words[to.start..to.end].all(other => other == word)
     }
   }
 }
 
 test "no token is left unmatched, whatever a tokenizer hides" (seed: u64) {
-  var rng = random.new(seed)
-  words = words_with_strangers(edit rng, rng.below(6))
-  pieces = each(Hides.all).cut(words).tokens
-  alignment = if each(true, false) {
-    align(words, pieces, rules)
-  } else {
-    align(pieces, words, rules)
-  }
-
+  (_, _, alignment) = two_cuts(seed, each(Hides.all), each(Hides.all))
   expect alignment.unmatched_source == [] and alignment.unmatched_target == []
 }
