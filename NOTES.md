@@ -37,8 +37,10 @@
 - Unknown tokens take the other list's tokens in their place one for one if the counts agree, and
   otherwise as one group. At either end of the text, where a list may have been cut short, they
   stay unmatched unless the counts agree or the other list has just one token there.
-- In such a group, every token shares text with all of the other list's. If it would have more than
-  64 tokens in both lists, they all stay unmatched.
+- They take the other list's unknown tokens like any others. Where they'd stay unmatched, those that
+  both lists have right beside matched text are still paired one for one.
+- In a group of unknown tokens, each shares text with all of the other list's. If it would have more
+  than 64 tokens in both lists, they all stay unmatched.
 - A token with no text that's between two bytes of one character goes with the later byte.
 - A byte that's no part of a character matches only the same stray byte.
 - An I- tag with nothing to continue begins an entity. If two entities are widened into one token,

@@ -145,6 +145,8 @@ pub fn Letters.is_inside_token(self, at: Int) -> Bool {
   0 < at < @owners.size and @owners[at - 1].end > @owners[at].start
 }
 
+pub fn Letters.codes_in(self, letters: Span) -> [u32] { @codes[letters.start..letters.end] }
+
 // The tokens that own these letters. Tokens that share a character come as one span.
 pub fn Letters.tokens_in(self, letters: Span) -> List<Span> {
   var tokens = List<Span>()

@@ -4,7 +4,7 @@
 // runs that both texts have, and the regions between those are matched in the same way.
 
 import ./anchors { nearest_anchors, rare_anchors }
-import ./letters { Letters }
+import ./letters { Letters, unknown }
 import ./runs { Region, Run, are_matches, passes_check }
 import ./scoring { add_best_runs }
 
@@ -39,7 +39,7 @@ pub fn matching_runs(source: Letters, target: Letters) -> List<Run> {
   whole = Region.whole(source.codes.size, target.codes.size)
   var pieces = List<Run>()
   add_runs(edit pieces, source, target, whole, all_searches)
-  runs = joined(pieces)
+  runs = joined(pieces).filter_map(run => known_part(run, source))
 
   // The searches aren't proved, so what's claimed of an alignment rests on this.
   if not passes_check(runs, source.codes, target.codes) {
@@ -63,6 +63,15 @@ fn joined(pieces: [Run]) -> List<Run> {
   }
 
   runs
+}
+
+// The run from its first known letter to its last. An unknown token beside a gap may stand for more
+// than the other list's unknown token, so it's left to be paired with the gap.
+fn known_part(run: Run, source: Letters) -> Run? {
+  codes = source.codes[run.source..][..run.size]
+  first = try codes.find_where(code => code != unknown)
+  last = try codes.find_last_where(code => code != unknown)
+  Run { source: run.source + first, target: run.target + first, size: last + 1 - first }
 }
 
 // allow(deep-input): it goes one level deeper for each of the searches.
@@ -96,8 +105,7 @@ fn is_small(region: Region) -> Bool {
 }
 
 fn anchors_in(source: Letters, target: Letters, region: Region, search: Search) -> List<Run> {
-  source_codes = source.codes[region.source.start..region.source.end]
-  target_codes = target.codes[region.target.start..region.target.end]
+  (source_codes, target_codes) = (source.codes_in(region.source), target.codes_in(region.target))
   anchors = match search {
     :rare(gram) => rare_anchors(source_codes, target_codes, gram)
     :nearest(gram) => nearest_anchors(source_codes, target_codes, gram)

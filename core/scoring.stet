@@ -100,7 +100,10 @@ fn fill_table(source: Letters, target: Letters, region: Region) -> (List<Steps>,
         before = above[column - 1]
         started = before.in_gap - start_cost(source_cuts[row - 1] + target_cuts[column - 1])
         step.starts_run = started > before.in_run
-        in_run = max(started, before.in_run) + letter_gain
+
+        // Two unknown tokens needn't be the same text, so they only keep a run unbroken.
+        gain = if source.codes[at - 1] == unknown { 0 } else { letter_gain }
+        in_run = max(started, before.in_run) + gain
       }
 
       // A skip wins a tie, so that of two equally good matches the earlier is taken.
@@ -133,8 +136,7 @@ fn cuts_in(letters: Letters, span: Span, precedes_run: Bool) -> List<u8> {
 
 // Returns, for each place in the span, the stretch cost of the letter just before it.
 fn stretches_in(letters: Letters, span: Span) -> List<Int> {
-  codes = letters.codes[span.start..span.end]
-  [0] + codes.map(code => if code == unknown { 0 } else { stretch_cost })
+  [0] + letters.codes_in(span).map(code => if code == unknown { 0 } else { stretch_cost })
 }
 
 fn start_cost(cuts: Int) -> Int { run_cost + cut_costs[cuts] }

@@ -59,7 +59,7 @@ fn run_score(source: Letters, target: Letters, run: Run) -> Int {
     }
   })
 
-  26 * run.size - 9 - edges
+  26 * source.codes[run.source..][..run.size].count(code => code != unknown) - 9 - edges
 }
 
 // The score of the cheapest way to skip from one pair of places to another.

@@ -69,6 +69,16 @@ test "one also stands for the other list's unknown tokens, and whatever is aroun
   expect described("a [UNK] [UNK] b", "▁a <unk> ▁b", rules) == "a=▁a [UNK]+[UNK]=<unk> b=▁b"
 }
 
+test "those that both lists have beside matched text are paired as far as they go" {
+  both = Rules { source: Markup.word_piece(), target: Markup.word_piece() }
+  expect described("a [UNK] b [UNK] c", "[UNK] b [UNK]", both)
+    == "[UNK]=[UNK] b=b [UNK]=[UNK] <a <c"
+  expect described("a [UNK] 7 [UNK] [UNK] b", "a [UNK] 8 [UNK] b", both)
+    == "a=a [UNK]=[UNK] [UNK]=[UNK] b=b <7 <[UNK] >8"
+  expect described("[UNK]", "[UNK] [UNK]", both) == "[UNK]=[UNK]+[UNK]"
+  expect described("[UNK] [UNK]", "[UNK]", both) == "[UNK]+[UNK]=[UNK]"
+}
+
 test "what moves through an unknown token is never exact" {
   both = Rules { source: Markup.word_piece(), target: Markup.word_piece() }
   alignment = aligned(each("I ♥ it", "i [UNK] it"), "i [UNK] it", both)
