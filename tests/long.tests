@@ -2,7 +2,7 @@
 
 import random
 import tokalign { Alignment, Group, align }
-import ./helpers { joined, span, tokens }
+import ./helpers { bert, joined, span, tokens }
 
 // Words from a small stock, so that words and short phrases often come up again.
 fn prose(seed: u8, size: Size) -> List<Text> {
@@ -69,6 +69,12 @@ test "a slip in one of several near copies doesn't drag the match to another" {
 test "a text with an undeclared mark on every letter still lines up" {
   source = prose(1, 200).flat_map(word => word.char_list().map(char => "{char}"))
   expect is_word_for_word(align(source, source.map(letter => "##{letter}")), 0, source.size)
+}
+
+test "a long passage that's one unknown token doesn't shift what comes after it" {
+  source = tokens("{"東".repeat(300)} , {"京都 , ".repeat(200)}")
+  target = tokens("[UNK] , ".repeat(201))
+  expect is_word_for_word(align(source, target, bert()), 0, source.size)
 }
 
 test "texts with no letter in common have no groups" {
