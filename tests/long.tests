@@ -1,7 +1,7 @@
 // Texts that are too long for the table, and so are pinned at anchors first.
 
 import random
-import tokalign { Alignment, Group, align }
+import tokalign { Alignment, Group, Markup, Rules, align }
 import ./helpers { bert, joined, span, tokens }
 
 // Words from a small stock, so that words and short phrases often come up again.
@@ -75,6 +75,41 @@ test "a long passage that's one unknown token doesn't shift what comes after it"
   source = tokens("{"東".repeat(300)} , {"京都 , ".repeat(200)}")
   target = tokens("[UNK] , ".repeat(201))
   expect is_word_for_word(align(source, target, bert()), 0, source.size)
+}
+
+// How a list writes a passage that shares no letter with the other's.
+type Passage = word | one_unknown | unknowns
+
+fn Passage.written(self, letter: Str, size: Size) -> List<Text> {
+  match self {
+    :word => [letter.repeat(size)]
+    :one_unknown => ["[UNK]"]
+    :unknowns => List.filled(size, "[UNK]")
+  }
+}
+
+// Most passages are short, but a few are longer than the window that slides along the texts.
+fn marks_apart(edit rng: random.Rng, marks: [Text], kind: Passage, letter: Str) -> List<Text> {
+  marks.flat_map(mark => {
+    size = 2 + rng.below(if rng.below(50) == 0 { 600 } else { 4 })
+    kind.written(letter, size) + [mark]
+  })
+}
+
+test "the few letters that two texts share are matched, however far apart they are" (seed: u64) {
+  set_time_limit(120s)
+  var rng = random.new(seed)
+  stock = tokens(", . ?")
+  marks = List.filled_by(150, _ => stock[rng.below(stock.size)])
+  kinds = List.filled_by(2, _ => Passage.all[rng.below(Passage.all.size)])
+
+  // These two would share phrases by chance, and then which copy of a mark is meant is a guess.
+  if kinds.all(kind => kind == :unknowns) { return }
+  source = marks_apart(edit rng, marks, kinds[0], "東")
+  target = marks_apart(edit rng, marks, kinds[1], "ж")
+  rules = Rules { source: Markup.word_piece(), target: Markup.word_piece() }
+  expect align(source, target, rules).groups.count(group => stock.has(source[group.source.start]))
+    == marks.size
 }
 
 test "texts with no letter in common have no groups" {
