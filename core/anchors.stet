@@ -2,6 +2,7 @@
 // letters in a row, and take time about in proportion to the texts' sizes.
 // The runs that they return are in order in both texts, and don't overlap.
 
+import ./letters { unknown }
 import ./runs { Run }
 
 // A gram is rare if neither text has it more often than this. Taking only those that occur once
@@ -99,15 +100,16 @@ pub fn nearest_anchors(source: [u32], target: [u32], gram: Size) -> List<Run> {
   runs
 }
 
-fn nearest_gram(source: [u32], target: [u32], gram: Size) -> (Size, Size)? {
+// Returns where each text has it. An unknown token could be anything, so no gram begins with one.
+pub fn nearest_gram(source: [u32], target: [u32], gram: Size) -> (Size, Size)? {
   var in_source = Map<[u32], Size>(), in_target = Map<[u32], Size>()
   for at in 0..=max(source.size, target.size) - gram {
-    if source.slice(at, at + gram) is some(letters) {
+    if source.slice(at, at + gram) is some(letters) and letters[0] != unknown {
       if in_target.get(letters) is some(place) { return (at, place) }
       _ = in_source.get_or_insert(letters, at)
     }
 
-    if target.slice(at, at + gram) is some(letters) {
+    if target.slice(at, at + gram) is some(letters) and letters[0] != unknown {
       if in_source.get(letters) is some(place) { return (place, at) }
       _ = in_target.get_or_insert(letters, at)
     }

@@ -3,7 +3,7 @@
 // A small region gets the best match there is. A large one is pinned at anchors, which are long
 // runs that both texts have, and the regions between those are matched in the same way.
 
-import ./anchors { nearest_anchors, rare_anchors }
+import ./anchors { nearest_anchors, nearest_gram, rare_anchors }
 import ./letters { Letters, unknown }
 import ./runs { Region, Run, are_matches, passes_check }
 import ./scoring { add_best_runs }
@@ -140,7 +140,17 @@ fn add_runs_by_windows(edit runs: List<Run>, source: Letters, target: Letters, r
     if found.get(kept) is some(next) {
       rest = rest.skip_to(next.source, next.target)
     } else if half.source.has(rest.source.start) and half.target.has(rest.target.start) {
-      rest = rest.skip_to(half.source.end, half.target.end)
+      // There's nothing more in this window. What's ahead may be far longer in one text than in the
+      // other, so they go on from the nearest letter that they share, if that's further.
+      (ahead_i, ahead_j) =
+        nearest_gram(source.codes_in(rest.source), target.codes_in(rest.target), 1) else return
+      (i, j) = (rest.source.start + ahead_i, rest.target.start + ahead_j)
+      is_near = half.source.has(i) and half.target.has(j)
+      rest = if is_near {
+        rest.skip_to(half.source.end, half.target.end)
+      } else {
+        rest.skip_to(i, j)
+      }
     }
   }
 
