@@ -23,3 +23,43 @@ test "an excerpt of a log is found in one piece" {
   excerpt = source[2000..2300]
   expect align(excerpt, source).move_span(all_of(excerpt), :refuse) == :exact(span(2000, 2300))
 }
+
+fn table_of_flags(edit rng: Rng, size: Size) -> List<Text> {
+  List.filled_by(size, _ => if rng.below(2) == 0 { "true" } else { "false" })
+}
+
+fn repetitive(edit rng: Rng) -> List<Text> {
+  match rng.below(4) {
+    0 => log(edit rng, 150)
+    1 => table_of_flags(edit rng, 1200)
+    2 => log(edit rng, 12).repeat(12)
+    else => table_of_flags(edit rng, 7).repeat(170)
+  }
+}
+
+// The short list's tokens, each as the long list's token that it alone is grouped with.
+fn places_in(long: [Text], short: [Text], is_long_first: Bool) -> List<Int> {
+  alignment = if is_long_first { align(long, short) } else { align(short, long).flipped() }
+  labels = alignment.move_labels(List.filled_by(long.size, token => token)).labels
+  labels.map(moved => if moved is :exact(token) { token } else { -1 })
+}
+
+test "any excerpt is found in one piece, at the first place where it is" (seed: u64) {
+  set_time_limit(120s)
+  var rng = random.new(seed)
+  text = repetitive(edit rng)
+  excerpt = text[rng.below(text.size - 400)..][..=rng.below(400)]
+  var first = 0
+  while not text[first..].starts_with(excerpt) { first += 1 }
+  expect places_in(text, excerpt, each(true, false))
+    == List.filled_by(excerpt.size, at => first + at)
+}
+
+test "if any one passage is cut out, all that's left is matched" (seed: u64) {
+  set_time_limit(120s)
+  var rng = random.new(seed)
+  text = repetitive(edit rng)
+  start = rng.below(text.size - 400)
+  rest = text[..start] + text[start + rng.below(400)..]
+  expect not places_in(text, rest, each(true, false)).has(-1)
+}
