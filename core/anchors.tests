@@ -4,6 +4,18 @@ fn triples(runs: [Run]) -> List<(Int, Int, Int)> {
   runs.map(run => (run.source, run.target, run.size))
 }
 
+fn exact(source: Str, target: Str) -> List<(Int, Int, Int)> {
+  triples(exact_anchors(codes(source), codes(target), 3))
+}
+
+test exact {
+  "-abcabc", "abc"     => [(1, 0, 3)]
+  "abc", "-abcabc"     => [(0, 1, 3)]
+  "abc--def", "abcdef" => [(0, 0, 3), (5, 3, 3)]
+  "abcd", "abc--d"     => [(0, 0, 3)]
+  "abc-def", "abc+def" => []
+}
+
 fn rare(source: Str, target: Str) -> List<(Int, Int, Int)> {
   triples(rare_anchors(codes(source), codes(target), 3))
 }
@@ -35,7 +47,11 @@ test nearest {
 test "anchors are equal letters, in order" (first: List<Bool>, second: List<Bool>) {
   (source, target) = (first.map(bit => u32(Int(bit))), second.map(bit => u32(Int(bit))))
   gram = each(1, 3, 5)
-  for runs in [rare_anchors(source, target, gram), nearest_anchors(source, target, gram)] {
+  for runs in [
+    exact_anchors(source, target, gram),
+    rare_anchors(source, target, gram),
+    nearest_anchors(source, target, gram),
+  ] {
     var i = 0, j = 0
     for run in runs {
       expect i <= run.source and j <= run.target and run.size >= gram

@@ -3,7 +3,7 @@
 // A small region gets the best match there is. A large one is pinned at anchors, which are long
 // runs that both texts have, and the regions between those are matched in the same way.
 
-import ./anchors { nearest_anchors, nearest_gram, rare_anchors }
+import ./anchors { exact_anchors, nearest_anchors, nearest_gram, rare_anchors }
 import ./letters { Letters, unknown }
 import ./runs { Region, Run, are_matches, passes_check }
 import ./scoring { add_best_runs }
@@ -20,10 +20,10 @@ const window = 2 * cells_per_letter
 const margin = 32
 
 // A way to find anchors, with the size of its grams.
-type Search = rare(Size) | nearest(Size)
+type Search = exact(Size) | rare(Size) | nearest(Size)
 
 // The most trustworthy come first. Each is used on the large regions that those before it leave.
-const all_searches: List<Search> = [:rare(20), :nearest(20), :rare(8), :nearest(8)]
+const all_searches: List<Search> = [:exact(20), :rare(20), :nearest(20), :rare(8), :nearest(8)]
 
 // Returns runs of equal letters, in order in both texts. None begins just where the last one ends.
 pub fn matching_runs(source: Letters, target: Letters) -> List<Run> {
@@ -107,6 +107,7 @@ fn is_small(region: Region) -> Bool {
 fn anchors_in(source: Letters, target: Letters, region: Region, search: Search) -> List<Run> {
   (source_codes, target_codes) = (source.codes_in(region.source), target.codes_in(region.target))
   anchors = match search {
+    :exact(gram) => exact_anchors(source_codes, target_codes, gram)
     :rare(gram) => rare_anchors(source_codes, target_codes, gram)
     :nearest(gram) => nearest_anchors(source_codes, target_codes, gram)
   }
