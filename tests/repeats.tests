@@ -63,3 +63,17 @@ test "if any one passage is cut out, all that's left is matched" (seed: u64) {
   rest = text[..start] + text[start + rng.below(400)..]
   expect not places_in(text, rest, each(true, false)).has(-1)
 }
+
+test "a log that lacks two passages doesn't slip between them" {
+  var rng = random.new(2)
+  source = log(edit rng, 400)
+  rest = source[..500] + source[800..2000] + source[2300..]
+  expect not places_in(source, rest, true).has(-1)
+}
+
+test "the same slip in two places of a repeated line doesn't pull them together" {
+  lines = tokens(log_lines[0]).repeat(100)
+  (source, target) = (lines[..90] + ["7"] + lines[90..], lines[..720] + ["7"] + lines[720..])
+  alignment = align(source, target)
+  expect alignment.unmatched_source == [90] and alignment.unmatched_target == [720]
+}
