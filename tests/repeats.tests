@@ -77,3 +77,36 @@ test "the same slip in two places of a repeated line doesn't pull them together"
   alignment = align(source, target)
   expect alignment.unmatched_source == [90] and alignment.unmatched_target == [720]
 }
+
+test "between any cuts in a log or a table, each token keeps its own place" (seed: u64) {
+  set_time_limit(120s)
+  var rng = random.new(seed), kept = List<Int>(), middles = List<Size>(), next = 0
+  text = if rng.below(2) == 0 { log(edit rng, 400) } else { table_of_flags(edit rng, 3200) }
+  for _ in 0..4 {
+    next += rng.below(300)
+    middles.push(kept.size + 200)
+    kept.append(List.filled_by(400, at => next + at))
+    next += 400
+  }
+
+  places = places_in(text, kept.map(at => copy text[at]), each(true, false))
+  expect not places.has(-1)
+
+  // Beside a cut, the tokens may be the same as those at its other end.
+  for middle in middles { expect places[middle] == kept[middle] }
+}
+
+// It's some way from the ends and from the other's place, unless it's at that very place. Between
+// differences that are close together, where a repeated passage goes on is still a guess.
+fn with_stray(edit rng: Rng, text: [Text]) -> List<Text> {
+  at = 20 * (1 + rng.below(text.size / 20 - 1))
+  text[..at] + ["7"] + text[at..]
+}
+
+test "a stray token in each copy of a text unmatches no other" (seed: u64) {
+  set_time_limit(120s)
+  var rng = random.new(seed)
+  text = repetitive(edit rng)
+  (source, target) = (with_stray(edit rng, text), with_stray(edit rng, text))
+  for token, place in places_in(source, target, true) { expect place != -1 or target[token] == "7" }
+}
