@@ -9,8 +9,9 @@ import ./runs { Run }
 // goes wrong where a passage is repeated, as the few that are left there come from misspellings.
 const max_repeats = 8
 
-// How often each text has a gram, and the last place where the target does.
-data Tally { in_source: Size = 0, in_target: Size = 0, last_place: Size? = none }
+// The gram that starts at each place in the two texts, as a number below `count`. Equal numbers are
+// equal letters. A place that can't be paired may have none.
+data Grams { source: List<Size?>, target: List<Size?>, count: Size }
 
 // Finds all of the shorter text, if it's an excerpt of the other or lacks just one passage. That
 // needs no guessing, however much the texts repeat themselves.
@@ -73,22 +74,17 @@ pub fn rare_anchors(source: [u32], target: [u32], gram: Size) -> List<Run> {
 // Returns the places of each rare gram in the two texts, in every combination. They're in the
 // source's order, and for one place in the source, against the target's.
 fn rare_pairs(source: [u32], target: [u32], gram: Size) -> List<(Size, Size)> {
-  var tallies = Map<[u32], Tally>(), earlier_place = List<Size?>()
-  for j in 0..=target.size - gram {
-    edit tally = tallies.get_or_insert(target[j..j + gram], Tally {})
-    earlier_place.push(replace(edit tally.last_place, j))
-    tally.in_target += 1
-  }
+  var grams = Grams.of(source, target, gram), size = gram
+  while grams.double_common(size) { size *= 2 }
 
-  for i in 0..=source.size - gram {
-    if edit tallies.get(source[i..i + gram]) is some(tally) { tally.in_source += 1 }
+  var last_place = List<Size?>.filled(grams.count, none), earlier_place = List<Size?>()
+  for j, number in grams.target {
+    earlier_place.push(if number is some(n) { replace(edit last_place[n], j) } else { none })
   }
 
   var pairs = List<(Size, Size)>()
-  for i in 0..=source.size - gram {
-    tally = tallies.get(source[i..i + gram]) else continue
-    if max(tally.in_source, tally.in_target) > max_repeats { continue }
-    var place = tally.last_place
+  for i, number in grams.source {
+    var place = last_place[number else continue]
     while place is some(j) {
       pairs.push((i, j))
       place = earlier_place[j]
@@ -96,6 +92,60 @@ fn rare_pairs(source: [u32], target: [u32], gram: Size) -> List<(Size, Size)> {
   }
 
   pairs
+}
+
+fn Grams.of(source: [u32], target: [u32], gram: Size) -> Grams {
+  var numbers = Map<[u32], Size>(), grams = Grams { source: [], target: [], count: 0 }
+  for j in 0..=target.size - gram {
+    grams.target.push(numbers.get_or_insert(target[j..j + gram], numbers.size))
+  }
+
+  for i in 0..=source.size - gram { grams.source.push(numbers.get(source[i..i + gram])) }
+  grams.count = numbers.size
+  grams
+}
+
+// Joins each gram that both texts have, but that isn't rare, to the one `size` letters on. A log
+// may have no rare phrase, and yet have rare series of lines. Returns false if there was no such
+// gram.
+fn Grams.double_common(edit self, size: Size) -> Bool {
+  (in_source, in_target) = (tally(@source, @count), tally(@target, @count))
+  is_common = List.filled_by(@count, number => {
+    times = [in_source[number], in_target[number]]
+    not times.has(0) and times.any(n => n > max_repeats)
+  })
+
+  if not is_common.has(true) { return false }
+
+  var numbers = Map<(Size, Size), Size>()
+  join_grams(edit @source, is_common, size, edit numbers)
+  join_grams(edit @target, is_common, size, edit numbers)
+  @count += numbers.size
+  true
+}
+
+fn tally(grams: [Size?], count: Size) -> List<Size> {
+  var times = List<Size>.filled(count, 0)
+  for number in grams { times[number else continue] += 1 }
+  times
+}
+
+// The joined grams are numbered on from those that there were.
+fn join_grams(
+  edit grams: [Size?],
+  is_common: [Bool],
+  size: Size,
+  edit numbers: Map<(Size, Size), Size>,
+) {
+  for at in 0..grams.size {
+    first = grams[at] else continue
+    if not is_common[first] { continue }
+    grams[at] = if at + size < grams.size and grams[at + size] is some(second) {
+      numbers.get_or_insert((first, second), is_common.size + numbers.size)
+    } else {
+      none
+    }
+  }
 }
 
 // Returns as many of the pairs as can be kept, in order, with their second parts rising.

@@ -108,7 +108,7 @@ fn anchors_in(source: Letters, target: Letters, region: Region, search: Search) 
   (source_codes, target_codes) = (source.codes_in(region.source), target.codes_in(region.target))
   anchors = match search {
     :exact(gram) => exact_anchors(source_codes, target_codes, gram)
-    :rare(gram) => rare_anchors(source_codes, target_codes, gram)
+    :rare(gram) => rare_anchors_unless_misled(source_codes, target_codes, gram)
     :nearest(gram) => nearest_anchors(source_codes, target_codes, gram)
   }
 
@@ -117,6 +117,16 @@ fn anchors_in(source: Letters, target: Letters, region: Region, search: Search) 
     target: region.target.start + run.target,
     size: run.size,
   })
+}
+
+// In a text that's all repeats, the only rare grams may be slips that are in different places. So
+// the nearest anchors are taken if they match more, counting each break as a gram lost.
+fn rare_anchors_unless_misled(source: [u32], target: [u32], gram: Size) -> List<Run> {
+  rare = rare_anchors(source, target, gram)
+  if rare.is_empty() { return rare }
+  nearest = nearest_anchors(source, target, gram)
+  is_misled = nearest.sum(run => run.size - gram) > rare.sum(run => run.size - gram)
+  if is_misled { nearest } else { rare }
 }
 
 // A short anchor keeps its middle letter or two.

@@ -81,6 +81,21 @@ fn main() {
 
   chant = words[..7].repeat(word_count / 7)
   check("a repeated line", chant, pieces(respelled(chant, 50)), 0, chant.size)
+
+  // Four lines in any order, so that only a long series of them is rare.
+  var rng = random.new(3)
+  log = List
+    .filled_by(word_count / 8, _ => rng.below(4))
+    .flat_map(line => copy words[8 * line..][..8])
+  check(
+    "an excerpt of a log",
+    log,
+    pieces(respelled(log[word_count / 2..][..2001], 500)),
+    word_count / 2,
+    2001,
+  )
+  check("a log", log, pieces(respelled(log, 500)), 0, word_count)
+
   _ = timed("unrelated texts", words, book(2))
   check("nothing in common", words, List<Text>.filled(word_count, "12345"), 0, 0)
 
