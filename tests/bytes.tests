@@ -12,6 +12,11 @@ test "byte-level tokens are read as the text that they encode" {
   expect aligned("東 a", "東 a", gpt2()).is_same_text()
 }
 
+test "a token that was added to the vocabulary by hand is all text" {
+  names: List<Text> = ["Łódź", "São Paulo"]
+  expect align(names, names, gpt2()).is_same_text()
+}
+
 test "tokens that share a character are in one group" {
   expect described("hi 😀 !", "hi ĠðŁĺ Ģ !", gpt2()) == "hi=hi 😀=ĠðŁĺ+Ģ !=!"
   expect described("한 a", "▁ <0xED> <0x95> <0x9C> ▁a", llama())
