@@ -137,6 +137,16 @@ test "any text lines up with its bytes, however they're cut" (chars: List<Char>,
   expect alignment.is_same_text()
 }
 
+test "any token with a character that's no byte stands for itself" (
+  before: List<u8>,
+  after: List<u8>,
+) {
+  table = alphabet()
+  (start, end) = (before.map(byte => "{table[byte]}"), after.map(byte => "{table[byte]}"))
+  token = start.join("") + each(" ", "ź", "東") + end.join("")
+  expect align([token], [token], gpt2()).is_same_text()
+}
+
 test "every byte is read the same in both encodings" {
   byte = each(0..256)
   rules = Rules {
