@@ -9,6 +9,15 @@ pub type Encoding =
   // Each character stands for a byte, so that Ġ is a space and Ã© is é. GPT-2 does this.
   | byte_level
 
+// A token that was added to the vocabulary by hand may have any character, and is then all text.
+pub fn Encoding.of_token(self, token: Str) -> Encoding {
+  if self == :byte_level and token.chars.any(char => byte_for(char) is none) {
+    :plain
+  } else {
+    self
+  }
+}
+
 // The bytes needn't be whole characters.
 pub fn Encoding.add_bytes(self, edit out: List<u8>, token: Str) {
   match self {
@@ -19,7 +28,7 @@ pub fn Encoding.add_bytes(self, edit out: List<u8>, token: Str) {
       out.extend(token)
     }
     :byte_level => for char in token.chars {
-      // A token that was added to the vocabulary by hand may have any character.
+      // A space that was put in for the space mark stands for itself.
       if byte_for(char) is some(byte) { out.push(byte) } else { out.extend("{char}") }
     }
   }

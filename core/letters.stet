@@ -217,7 +217,7 @@ fn add_token_bytes(edit bytes: List<u8>, token: Str, markup: Markup) {
   rest = token[longest(markup.prefixes, mark => token.starts_with(mark))..]
   core = rest[..rest.size - longest(markup.suffixes, mark => rest.ends_with(mark))]
   spaced: Text = if markup.space_mark is some(mark) { core.replace("{mark}", " ") } else { core }
-  markup.encoding.add_bytes(edit bytes, spaced)
+  markup.encoding.of_token(core).add_bytes(edit bytes, spaced)
 }
 
 // Returns the size of the longest mark that fits, or 0 if none does.

@@ -17,6 +17,11 @@ test "a token that was added to the vocabulary by hand is all text" {
   expect align(names, names, gpt2()).is_same_text()
 }
 
+test "naming Ġ as the space mark changes nothing" {
+  markup = Markup { ..Markup.byte_level(), space_mark: 'Ġ' }
+  expect align([" é"], ["ĠÃ©"], Rules { target: markup, ignore_spaces: false }).is_same_text()
+}
+
 test "tokens that share a character are in one group" {
   expect described("hi 😀 !", "hi ĠðŁĺ Ģ !", gpt2()) == "hi=hi 😀=ĠðŁĺ+Ģ !=!"
   expect described("한 a", "▁ <0xED> <0x95> <0x9C> ▁a", llama())
