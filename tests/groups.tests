@@ -52,6 +52,10 @@ test "only differences that aren't ignored make the texts differ" {
   expect not aligned("a", "a b").is_same_text() and not aligned("a b", "a").is_same_text()
 }
 
+test "a Greek iota subscript is an accent like any other" {
+  expect aligned("τῷ λόγῳ", "τω λογω", bert()).is_same_text()
+}
+
 test "two cuts of one text have a group for each edge that they share" (text: List<Shared>) {
   (source, target) = two_cuts(text)
   alignment = align(source, target)
