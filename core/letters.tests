@@ -38,6 +38,16 @@ test "a vowel sign isn't an accent, and a symbol isn't punctuation" {
   expect spelled(["का", "$1+2!"], rules: Rules { ignore_punctuation: true }) == "का|$1+2"
 }
 
+test "whatever else is ignored, no nonspacing mark is left when accents are" {
+  marks = unicode.category_ranges("Mn") else panic("Mn is a category")
+  rules = Rules { ignore_case: each(true, false), ignore_typography: each(true, false) }
+  for range in marks.chunks(2) {
+    for code in range[0]..=range[1] {
+      expect spelled(["a{Char.of(u32(code)) else '?'}"], rules: rules) == "a"
+    }
+  }
+}
+
 test "the ignored characters are taken as they're written" {
   expect spelled(["a-x_b", "X", "tm™"], rules: Rules { ignored_chars: "X-™" }) == "ax_b|tm"
 }
