@@ -34,6 +34,7 @@
   two places equally well, it gets the first.
 - Composed and decomposed accents are always the same text. The order of several marks on one letter
   is only put right within a token, and is left as it's written if that makes the two texts the same.
+- A Greek iota subscript is an accent, so ᾳ is α. It's only ΑΙ if case is ignored and accents aren't.
 - Unknown tokens take the other list's tokens in their place one for one if the counts agree, and
   otherwise as one group. At either end of the text, where a list may have been cut short, they
   stay unmatched unless the counts agree or the other list has just one token there.

@@ -237,6 +237,9 @@ fn normalized(text: Str, rules: Rules) -> Text {
   for char in rules.ignored_chars.chars { form = form.replace("{char}", "") }
   form = decomposed(form, rules)
 
+  // The iota subscript is the one accent that folding would turn into a letter.
+  if rules.ignore_accents { form = form.replace("\u{345}", "") }
+
   // Decomposing can uncover a capital, as in ™, and folding can leave a composed character.
   if rules.ignore_case { form = decomposed(unicode.fold_full(form), rules) }
 
