@@ -31,6 +31,11 @@ test "a joined token is altered if any of its parts is" {
   expect aligned("water colour", "watercolor").move_labels([1, 1]).labels == [:altered(1)]
 }
 
+test "a label that's not a number doesn't conflict with itself" {
+  scores: List<F64> = [0.0 / 0.0, 0.5]
+  expect aligned("ab c", "a b c").move_labels(scores).misfits() == []
+}
+
 test "there has to be a label for each source token" {
   expect aligned("a b", "ab").move_labels([1]) fails WrongCount { labels: 1, tokens: 2 }
   expect aligned("a b", "ab").move_labels([1, 2, 3]) fails WrongCount { labels: 3, tokens: 2 }
