@@ -67,3 +67,10 @@ test "between any two lists, a label either arrives or is listed as lost" (
     expect has_arrived != moved.lost.has(label)
   }
 }
+
+test "any labels move unchanged from a list to itself" (scores: List<F64>) {
+  words = List<Text>.filled(scores.size, "a")
+  for token, moved in align(words, words).move_labels(scores).labels {
+    expect moved is :exact(score) and score.bits() == scores[token].bits()
+  }
+}
