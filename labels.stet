@@ -84,7 +84,7 @@ fn Alignment.label_for<L: Copy + Equal>(self, token: Size, labels: [L]) -> Moved
 
   sources = @pairing.links.sources_of(token) else return :unmatched
   own = labels[sources.start..sources.end]
-  if own.any(label => label != own[0]) { return :conflict(copy own) }
+  if own[1..].any(label => label != own[0]) { return :conflict(copy own) }
   if @is_altered(sources, single(token)) { :altered(own[0]) } else { :exact(own[0]) }
 }
 
