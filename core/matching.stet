@@ -120,13 +120,25 @@ fn anchors_in(source: Letters, target: Letters, region: Region, search: Search) 
 }
 
 // In a text that's all repeats, the only rare grams may be slips that are in different places. So
-// the nearest anchors are taken if they match more, counting each break as a gram lost.
+// the nearest anchors are taken if they match more than the rare ones leave room for.
 fn rare_anchors_unless_misled(source: [u32], target: [u32], gram: Size) -> List<Run> {
   rare = rare_anchors(source, target, gram)
   if rare.is_empty() { return rare }
   nearest = nearest_anchors(source, target, gram)
-  is_misled = nearest.sum(run => run.size - gram) > rare.sum(run => run.size - gram)
-  if is_misled { nearest } else { rare }
+  room = most_matches(Region.whole(source.size, target.size), rare)
+  if nearest.sum(run => run.size) > room { nearest } else { rare }
+}
+
+// No more of the region's letters than this can be matched, if these anchors are.
+fn most_matches(region: Region, anchors: [Run]) -> Int {
+  var rest = region, count = 0
+  for anchor in anchors {
+    gap = rest.before(anchor)
+    count += min(gap.source.size(), gap.target.size()) + anchor.size
+    rest = rest.after(anchor)
+  }
+
+  count + min(rest.source.size(), rest.target.size())
 }
 
 // A short anchor keeps its middle letter or two.

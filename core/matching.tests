@@ -28,3 +28,9 @@ test "whichever search finds them, runs are equal letters, in order" (seed: u64)
     (i, j) = (run.source + run.size, run.target + run.size)
   }
 }
+
+test "rare anchors are kept if the others only add what's between them" {
+  (opening, rule) = (List.filled_by(30, at => u32(at + 1)), List.filled(50, u32(0)))
+  (source, target) = (opening + rule.repeat(6), opening + (rule + [99]).repeat(6))
+  expect rare_anchors_unless_misled(source, target, 20) == rare_anchors(source, target, 20)
+}

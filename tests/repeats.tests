@@ -73,9 +73,10 @@ test "a log that lacks two passages doesn't slip between them" {
 
 test "the same slip in two places of a repeated line doesn't pull them together" {
   lines = tokens(log_lines[0]).repeat(100)
-  (source, target) = (lines[..90] + ["7"] + lines[90..], lines[..720] + ["7"] + lines[720..])
+  at = each(99, 720)
+  (source, target) = (lines[..90] + ["7"] + lines[90..], lines[..at] + ["7"] + lines[at..])
   alignment = align(source, target)
-  expect alignment.unmatched_source == [90] and alignment.unmatched_target == [720]
+  expect alignment.unmatched_source == [90] and alignment.unmatched_target == [at]
 }
 
 test "between any cuts in a log or a table, each token keeps its own place" (seed: u64) {
