@@ -16,6 +16,8 @@ pub type MovedLabel<L> =
 
 // The token's label, if there's just one that it could have.
 pub fn MovedLabel.label<L: Copy>(self) -> L? {
+  claim (result is none) == (self is :conflict(_) | :unmatched)
+
   match self {
     :exact(label) | :altered(label) => label
     :conflict(_) | :unmatched => none
