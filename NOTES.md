@@ -10,14 +10,27 @@
 - **Can half a character move exactly?** Yes, if the other list has the very same character and cuts
   it at the same byte. If it's only the same by the rules, as É and é are, its bytes don't correspond:
   each of its tokens shares text with all of the other list's, so a span that ends in it is cut.
-- **Does rule 3 cover a character that's ignored or matches nothing?** Its two halves disagree there.
-  It's read as being about matched characters, so the bytes of any other may be in different groups.
+- **Should rule 3 cover a character that's ignored or matches nothing?** It doesn't, so the bytes of
+  one may be in different groups, and an exact span may end in the middle of it. The alternative is
+  to join the words on both sides of it into one group.
+- **Are vowel signs accents?** Many in Hindi and Thai are nonspacing marks, so by default they're
+  ignored, as an uncased BERT ignores them. कुल is then exactly कल, and a token that's only such a
+  sign is left out of the end of an exact span. `ignore_accents: false` keeps them. The alternative
+  is to ignore only the marks of Latin, Greek and Cyrillic.
+- **Should a match be exact if another copy of the word would have done as well?** It is, and the
+  earlier copy is taken. So `= [MASK] = =` is one off against `= = = =`, and only the mask and one
+  `=` are reported. The alternative is a new result for such ties.
+- **Is 64 the right limit for a group of unknown tokens?** Each of its tokens lists all of its labels,
+  so a larger one is left unmatched. The alternative is for `:conflict` to share one list, which
+  would change its type.
+- **Should the Treebank's quote marks match themselves?** They're always read as `"` and `'`, so
+  they're unmatched if the other list has real backticks, unless it's given the same `spellings`.
 
 ## Rules that must always hold
 1. Each of my tokens is in exactly one group, or else is listed as unmatched.
 2. Groups never cross: they come in the same order in both lists.
-3. Groups are as small as the matched characters allow, and tokens that share a character are never
-   put in different groups.
+3. Groups are as small as the matched characters allow, and tokens that share a matched character
+   are never put in different groups.
 4. A span whose edge falls inside a token is widened, narrowed or refused as I chose, and is never
    called exact.
 5. A span that's called exact covers the same text as mine, apart from what I said to ignore.
@@ -32,8 +45,9 @@
 - A lone character that two words share in their middles isn't enough to group them.
 - If passages were reordered, the longer is matched and the other is unmatched. If an excerpt fits
   two places equally well, it gets the first.
-- Composed and decomposed accents are always the same text. The order of several marks on one letter
-  is only put right within a token, and is left as it's written if that makes the two texts the same.
+- Composed and decomposed accents are the same text, unless `ignored_chars` has a character of either
+  form. The order of several marks on one letter is only put right within a token, and is left as
+  it's written if that makes the two texts the same.
 - A Greek iota subscript is an accent, so ᾳ is α. It's only ΑΙ if case is ignored and accents aren't.
 - Unknown tokens take the other list's tokens in their place one for one if the counts agree, and
   otherwise as one group. At either end of the text, where a list may have been cut short, they
@@ -43,6 +57,7 @@
 - In a group of unknown tokens, each shares text with all of the other list's. If it would have more
   than 64 tokens in both lists, they all stay unmatched.
 - A token with no text that's between two bytes of one character goes with the later byte.
+- A byte-level token with any character that stands for no byte is all read as text.
 - A byte that's no part of a character matches only the same stray byte.
 - An I- tag with nothing to continue begins an entity. If two entities are widened into one token,
   the first keeps it, and the whole of the second is left out and reported.

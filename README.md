@@ -95,11 +95,16 @@ a "hat" in its place, and a respelled word can take in a neighbor that the other
 come out as inexact. Where the lists differ and a word is repeated, the wrong copy can be chosen, and
 that isn't reported.
 
+In a text that repeats itself, such as a log, an exact excerpt is found at its first place, and a
+text with one passage cut out is matched in full. With more differences than that, the wrong copy
+gets likelier the closer together they are, and the fewer kinds of line there are. The same goes for
+long lists that are both mostly unknown tokens.
+
 If both lists cut the same character into bytes, labels and spans follow the bytes, and the
 character's tokens are still one group.
 
 Time and memory grow about in proportion to the text. 200,000 words take 0.1 s if the texts are the
-same, 0.5 s if one word in 50 is respelled, and 3.5 s if they're unrelated, in at most 250 MB.
+same, 0.5 s if one word in 50 is respelled, and 4 s if they're unrelated, in about 250 MB.
 
 ## What's proved
 The proofs start from each list's *letters*, which are the characters that remain once the rules
@@ -114,8 +119,8 @@ at any length:
 - `is_same_text()` is true exactly when they have the same letters and no unknown token.
 - An exact span has the same letters as yours. A character that a span has only some bytes of counts
   as being in it.
-- A span that cuts no token, or a label with no conflict, is `:altered` exactly when one of its tokens
-  in either list has a letter that's unmatched or unknown.
+- A span that moves without cutting a token, or a label that moves without a conflict, is `:altered`
+  exactly when one of its tokens in either list has a letter that's unmatched or unknown.
 - An entity that doesn't move exactly is in `misfits`, and no other is. One is left out of the tags
   only if it has no span or an earlier one took its first token, and never if it's exact. The rest
   are written in full, and every other tag is `O`. Each source tag but `O` is in some entity.
@@ -141,9 +146,10 @@ are equal letters and are in order, and panics if they aren't. The proofs above 
 ## What's only tested
 - Reading the letters, and so that two cuts of one text have the same ones.
 - That the matches are good ones where the texts differ. Short ones are compared with a search of
-  every possibility, and test/large.stet runs texts as long as a book.
+  every possibility, tests/repeats.tests draws logs and tables, and test/large.stet runs texts as
+  long as a book. Where the letters differ at all, matching nothing would meet every claim.
 - Which bytes of a cut character go together. tests/model.tests compares groups, labels and spans
   with where each byte went, for every pair of tokenizers.
-- What an unknown token stands for.
+- What an unknown token stands for. tests/hidden.tests compares that with the words that it hid.
 - Reading BIO tags: which are refused, where an entity ends, and its kind.
 - That `align` and `flipped` never panic, and that every call ends.
