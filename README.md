@@ -68,6 +68,7 @@ The last three fail if the span is outside the source, the number of labels is w
 |-|-|-|
 | `ignore_case` | true | Case, so that ß is ss |
 | `ignore_accents` | true | Accents and other nonspacing marks |
+| `ignore_marks` | false | Every nonspacing mark, whatever `ignore_accents` says |
 | `ignore_spaces` | true | White space, control characters and invisible ones |
 | `ignore_typography` | true | Ligatures, full-width letters and the like, and curly against straight quotes |
 | `ignore_punctuation` | false | Punctuation |

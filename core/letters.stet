@@ -238,7 +238,7 @@ fn normalized(text: Str, rules: Rules) -> Text {
   form = decomposed(form, rules)
 
   // The iota subscript is the one accent that folding would turn into a letter.
-  if rules.ignore_accents { form = form.replace("\u{345}", "") }
+  if rules.ignore_accents or rules.ignore_marks { form = form.replace("\u{345}", "") }
 
   // Decomposing can uncover a capital, as in ™, and folding can leave a composed character.
   if rules.ignore_case { form = decomposed(unicode.fold_full(form), rules) }
@@ -264,7 +264,7 @@ fn is_ignored(char: Char, rules: Rules) -> Bool {
   category = unicode.category(char)
   is_blank = char.is_space() or category == :control or unicode.is_default_ignorable(char)
   (rules.ignore_spaces and is_blank)
-    or (rules.ignore_accents and category == :nonspacing_mark)
+    or ((rules.ignore_accents or rules.ignore_marks) and category == :nonspacing_mark)
     or (rules.ignore_punctuation and category.label.starts_with("P"))
 }
 

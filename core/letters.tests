@@ -27,6 +27,7 @@ test "each rule ignores only its own kind of difference" {
   expect spelled(tokens, rules: strict) == "E\u{301} ﬁ’!"
   expect spelled(tokens, rules: Rules { ..strict, ignore_case: true }) == "e\u{301} fi’!"
   expect spelled(tokens, rules: Rules { ..strict, ignore_accents: true }) == "E ﬁ’!"
+  expect spelled(tokens, rules: Rules { ..strict, ignore_marks: true }) == "E ﬁ’!"
   expect spelled(tokens, rules: Rules { ..strict, ignore_spaces: true }) == "E\u{301}ﬁ’!"
   expect spelled(tokens, rules: Rules { ..strict, ignore_typography: true }) == "E\u{301} fi'!"
   expect spelled(tokens, rules: Rules { ..strict, ignore_punctuation: true }) == "E\u{301} ﬁ"
@@ -38,14 +39,30 @@ test "a vowel sign isn't an accent, and a symbol isn't punctuation" {
   expect spelled(["का", "$1+2!"], rules: Rules { ignore_punctuation: true }) == "का|$1+2"
 }
 
-test "whatever else is ignored, no nonspacing mark is left when accents are" {
-  marks = unicode.category_ranges("Mn") else panic("Mn is a category")
-  rules = Rules { ignore_case: each(true, false), ignore_typography: each(true, false) }
-  for range in marks.chunks(2) {
-    for code in range[0]..=range[1] {
-      expect spelled(["a{Char.of(u32(code)) else '?'}"], rules: rules) == "a"
-    }
+fn nonspacing_marks() -> List<Char> {
+  ranges = unicode.category_ranges("Mn") else panic("Mn is a category")
+  var marks = List<Char>()
+  for range in ranges.chunks(2) {
+    for code in range[0]..=range[1] { marks.push(Char.of(u32(code)) else '?') }
   }
+
+  marks
+}
+
+test "whatever else is ignored, no nonspacing mark is left when accents are" {
+  rules = Rules { ignore_case: each(true, false), ignore_typography: each(true, false) }
+  for mark in nonspacing_marks() { expect spelled(["a{mark}"], rules: rules) == "a" }
+}
+
+test "whatever else is ignored, no nonspacing mark is left when marks are" {
+  rules = Rules {
+    ignore_marks: true,
+    ignore_accents: each(true, false),
+    ignore_case: each(true, false),
+    ignore_typography: each(true, false),
+  }
+
+  for mark in nonspacing_marks() { expect spelled(["a{mark}"], rules: rules) == "a" }
 }
 
 test "the ignored characters are taken as they're written" {

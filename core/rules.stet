@@ -7,6 +7,8 @@ pub data Rules {
   ignore_case: Bool = true,
   // Accents and other nonspacing marks.
   ignore_accents: Bool = true,
+  // Every nonspacing mark, whatever `ignore_accents` says. An uncased BERT strips them all.
+  ignore_marks: Bool = false,
   // White space, control characters and invisible ones, such as a soft hyphen.
   ignore_spaces: Bool = true,
   // Ligatures, full-width letters and other compatibility forms, and curly against straight quotes.
