@@ -49,9 +49,19 @@ fn nonspacing_marks() -> List<Char> {
   marks
 }
 
-test "whatever else is ignored, no nonspacing mark is left when accents are" {
-  rules = Rules { ignore_case: each(true, false), ignore_typography: each(true, false) }
-  for mark in nonspacing_marks() { expect spelled(["a{mark}"], rules: rules) == "a" }
+test "from Devanagari to Myanmar and in Khmer a mark is a letter, and any other is an accent" {
+  rules = Rules {
+    ignore_case: each(true, false),
+    ignore_spaces: each(true, false),
+    ignore_typography: each(true, false),
+  }
+
+  keeping_accents = Rules { ..rules, ignore_accents: false }
+  for mark in nonspacing_marks() {
+    is_letter = 0x900 <= Int(mark) <= 0x109f or 0x1780 <= Int(mark) <= 0x17ff
+    expect spelled(["a{mark}"], rules: rules)
+      == if is_letter { spelled(["a{mark}"], rules: keeping_accents) } else { "a" }
+  }
 }
 
 test "whatever else is ignored, no nonspacing mark is left when marks are" {

@@ -4,6 +4,15 @@ pub fn tokens(words: Str) -> List<Text> { words.words().map(word => copy word) }
 
 pub fn span(start: Int, end: Int) -> Span { Span { start, end } }
 
+pub fn every_span(size: Size) -> List<Span> {
+  var spans = List<Span>()
+  for end in 0..=size {
+    for start in 0..=end { spans.push(span(start, end)) }
+  }
+
+  spans
+}
+
 pub fn bert() -> Rules { Rules { target: Markup.word_piece() } }
 
 pub fn aligned(source: Str, target: Str, rules: Rules = Rules {}) -> Alignment {

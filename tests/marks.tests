@@ -1,5 +1,7 @@
-import tokalign { Group, Markup, OnCut, Rules }
-import ./helpers { aligned, bert, span, tokens }
+import random
+import tokalign { Group, Markup, OnCut, Rules, align }
+import ./helpers { aligned, bert, every_span, span, tokens }
+import ./tokenizers { Tokenizer }
 
 test "accents are ignored by either rule" {
   (accented, bare) = ("Café Việt τῷ كَتَبَ が", "cafe viet τω كتب か")
@@ -52,4 +54,37 @@ test "words that differ in a vowel sign are different words" {
 
 test "an uncased BERT's pieces are altered if marks aren't ignored" {
   expect aligned("नेहरू ने", "नह ##र न", bert()).move_span(span(0, 1), :refuse) == :altered(span(0, 2))
+}
+
+// Each row has one consonant of Hindi, Tamil, Thai, Tibetan, Myanmar or Khmer, with different
+// signs.
+const syllables: List<List<Text>> = [
+  ["क", "कु", "कू", "के", "का", "क्", "कें"],
+  ["க", "கீ", "க்"],
+  ["ท", "ที", "ที่", "ท่", "ทุ้"],
+  ["ཀ", "ཀི", "ཀུ"],
+  ["က", "ကိ", "ကို", "က်"],
+  ["ក", "កិ", "កុ"],
+]
+
+test "however the lists are cut, an exact span has the same vowel signs" (seed: u64) {
+  var rng = random.new(seed), source_text = "", target_text = ""
+  for _ in 0..rng.below(5) {
+    row = syllables[rng.below(syllables.size)]
+    syllable = row[rng.below(row.size)]
+    source_text.add(syllable)
+    target_text.add(if rng.below(3) > 0 { syllable } else { row[rng.below(row.size)] })
+  }
+
+  (first, second) = (each(Tokenizer.all), each(Tokenizer.all))
+  (source, target) = (first.cut(edit rng, source_text), second.cut(edit rng, target_text))
+  rules = Rules { source: first.markup(), target: second.markup() }
+  alignment = align(source.tokens, target.tokens, rules)
+  for from in every_span(source.tokens.size) {
+    if alignment.move_span(from, :refuse) is :exact(to) {
+      expect source.text_of(from, "") == target.text_of(to, "")
+    }
+  }
+
+  expect alignment.is_same_text() == (source_text == target_text)
 }

@@ -3,7 +3,7 @@
 
 import random
 import tokalign { Group, MovedLabel, MovedSpan, OnCut, Rules, Span, align }
-import ./helpers { span }
+import ./helpers { every_span, span }
 import ./tokenizers { Byte, Tokenized, Tokenizer, draft, plain_form, spelled }
 
 fn share_a_letter(a: Byte, b: Byte) -> Bool {
@@ -68,15 +68,6 @@ fn expected_span(sharing: [(Int, Int)], from: Span, on_cut: OnCut) -> MovedSpan 
     :narrow => if covering(uncut) is some(kept) { :narrowed(kept) } else { :vanished }
     :refuse => :refused
   }
-}
-
-fn every_span(size: Size) -> List<Span> {
-  var spans = List<Span>()
-  for end in 0..=size {
-    for start in 0..=end { spans.push(span(start, end)) }
-  }
-
-  spans
 }
 
 test "groups, labels and spans of one text go where its bytes went" (seed: u64) {
