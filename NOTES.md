@@ -13,10 +13,6 @@
 - **Should rule 3 cover a character that's ignored or matches nothing?** It doesn't, so the bytes of
   one may be in different groups, and an exact span may end in the middle of it. The alternative is
   to join the words on both sides of it into one group.
-- **Are vowel signs accents?** Many in Hindi and Thai are nonspacing marks, so by default they're
-  ignored, as an uncased BERT ignores them. कुल is then exactly कल, and a token that's only such a
-  sign is left out of the end of an exact span. `ignore_accents: false` keeps them. The alternative
-  is to ignore only the marks of Latin, Greek and Cyrillic.
 - **Should a match be exact if another copy of the word would have done as well?** It is, and the
   earlier copy is taken. So `= [MASK] = =` is one off against `= = = =`, and only the mask and one
   `=` are reported. The alternative is a new result for such ties.
@@ -36,6 +32,10 @@
 5. A span that's called exact covers the same text as mine, apart from what I said to ignore.
 6. No label is dropped, made up, or chosen over a different one without my being told.
 7. Two cuts of the same text line up completely, however long it is.
+8. Unless I ask to ignore them, a span that moves exactly has the same vowel signs as mine, however
+   either list is cut. Those are the marks of U+0900 to U+109F and U+1780 to U+17FF.
+9. With `ignore_marks`, every nonspacing mark is ignored, whatever `ignore_accents` says, and each
+   list is otherwise read as it would be without it.
 
 ## Other rules
 - A group has no holes. A token between two pieces of one word joins their group, even if it's
@@ -48,7 +48,8 @@
 - Composed and decomposed accents are the same text, unless `ignored_chars` has a character of either
   form. The order of several marks on one letter is only put right within a token, and is left as
   it's written if that makes the two texts the same.
-- A Greek iota subscript is an accent, so ᾳ is α. It's only ΑΙ if case is ignored and accents aren't.
+- A Greek iota subscript is an accent, so ᾳ is α. It's only ΑΙ if case is ignored, and neither
+  accents nor marks are.
 - Unknown tokens take the other list's tokens in their place one for one if the counts agree, and
   otherwise as one group. At either end of the text, where a list may have been cut short, they
   stay unmatched unless the counts agree or the other list has just one token there.

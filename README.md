@@ -67,12 +67,17 @@ The last three fail if the span is outside the source, the number of labels is w
 | Field | Default | What's ignored in both lists |
 |-|-|-|
 | `ignore_case` | true | Case, so that ß is ss |
-| `ignore_accents` | true | Accents and other nonspacing marks |
+| `ignore_accents` | true | Accents and other nonspacing marks, apart from those below |
 | `ignore_marks` | false | Every nonspacing mark, whatever `ignore_accents` says |
 | `ignore_spaces` | true | White space, control characters and invisible ones |
 | `ignore_typography` | true | Ligatures, full-width letters and the like, and curly against straight quotes |
 | `ignore_punctuation` | false | Punctuation |
 | `ignored_chars` | `""` | These characters, exactly as they're written |
+
+A mark from U+0900 to U+109F (Devanagari to Myanmar, with Thai) or from U+1780 to U+17FF (Khmer) isn't
+an accent. These vowel signs, viramas and tone marks are letters like any others, so कुल isn't कल. Set
+`ignore_marks` if one list's tokenizer strips them, as an uncased BERT does. Otherwise the words that
+lost one come out as inexact.
 
 `source` and `target` each hold a Markup, which says what that list's tokenizer adds. The default is
 nothing. `Markup.word_piece()` is for BERT, `sentence_piece()` for T5 and Llama 2, `byte_level()` for
@@ -145,7 +150,8 @@ Where the lists' letters differ, the search for matches isn't proved. `align` ch
 are equal letters and are in order, and panics if they aren't. The proofs above rest on that check.
 
 ## What's only tested
-- Reading the letters, and so that two cuts of one text have the same ones.
+- Reading the letters, and so that two cuts of one text have the same ones, and that vowel signs are
+  among them. core/letters.tests tries every nonspacing mark.
 - That the matches are good ones where the texts differ. Short ones are compared with a search of
   every possibility, tests/repeats.tests draws logs and tables, and test/large.stet runs texts as
   long as a book. Where the letters differ at all, matching nothing would meet every claim.

@@ -264,8 +264,14 @@ fn is_ignored(char: Char, rules: Rules) -> Bool {
   category = unicode.category(char)
   is_blank = char.is_space() or category == :control or unicode.is_default_ignorable(char)
   (rules.ignore_spaces and is_blank)
-    or ((rules.ignore_accents or rules.ignore_marks) and category == :nonspacing_mark)
+    or (category == :nonspacing_mark and is_ignored_mark(char, rules))
     or (rules.ignore_punctuation and category.label.starts_with("P"))
+}
+
+fn is_ignored_mark(mark: Char, rules: Rules) -> Bool {
+  // From Devanagari to Myanmar, and in Khmer, a mark is a part of a word's spelling.
+  is_letter = mark is '\u{900}'..='\u{109f}' | '\u{1780}'..='\u{17ff}'
+  rules.ignore_marks or (rules.ignore_accents and not is_letter)
 }
 
 fn straightened(char: Char) -> Char {

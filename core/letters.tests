@@ -75,6 +75,23 @@ test "whatever else is ignored, no nonspacing mark is left when marks are" {
   for mark in nonspacing_marks() { expect spelled(["a{mark}"], rules: rules) == "a" }
 }
 
+test "the other rules apply to vowel signs as to any letter" {
+  expect spelled(["कुलू"], rules: Rules { ignored_chars: "\u{941}" }) == "कलू"
+  expect spelled(["ក\u{17b4}"]) == "ក"  // That one is invisible.
+  expect spelled(["น\u{e33}"]) == "น\u{e4d}\u{e32}"
+}
+
+test "ignoring marks takes those from the letters, and changes nothing else" (
+  tokens: List<Text>,
+  drawn: Rules,
+) {
+  all = tokens + ["नेहरू น้ำ Việt τῷ"]
+  with_signs =
+    letters_of(all, Markup {}, Rules { ..drawn, ignore_accents: true, ignore_marks: false })
+  expect letters_of(all, Markup {}, Rules { ..drawn, ignore_marks: true }).codes
+    == with_signs.codes.filter(code => unicode.category(Char.of(code) else '?') != :nonspacing_mark)
+}
+
 test "the ignored characters are taken as they're written" {
   expect spelled(["a-x_b", "X", "tm™"], rules: Rules { ignored_chars: "X-™" }) == "ax_b|tm"
 }

@@ -5,7 +5,8 @@ import ./encodings { Encoding }
 // The first fields apply to both lists alike. The last two describe each list's own markup.
 pub data Rules {
   ignore_case: Bool = true,
-  // Accents and other nonspacing marks.
+  // Nonspacing marks, but not the vowel signs, viramas and other marks of U+0900 to U+109F
+  // (Devanagari to Myanmar, with Thai) and U+1780 to U+17FF (Khmer), which are letters.
   ignore_accents: Bool = true,
   // Every nonspacing mark, whatever `ignore_accents` says. An uncased BERT strips them all.
   ignore_marks: Bool = false,
