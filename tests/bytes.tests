@@ -1,5 +1,5 @@
 import tokalign { Group, Markup, MovedLabel, OnCut, Rules, align }
-import ./helpers { aligned, described, span }
+import ./helpers { aligned, described, span, tokens }
 import ./tokenizers { alphabet }
 
 fn gpt2() -> Rules { Rules { target: Markup.byte_level(), ignore_accents: false } }
@@ -115,6 +115,25 @@ test "a stray byte matches only the same stray byte" {
 test "a cut character that's ignored ties no tokens together" {
   // The character between the letters is a no-break space.
   expect described("aÂ łb", "a <0xC2> <0xA0> b", gpt2_to_llama()) == "aÂ=a łb=b ><0xC2> ><0xA0>"
+}
+
+test "an ignored token doesn't reach the later bytes of the character after it" {
+  alignment = align(["b", " ", "É"], ["bĠÃ", "ī"], Rules { target: Markup.byte_level() })
+  expect alignment.groups == [Group { source: span(0, 3), target: span(0, 2) }]
+  expect alignment.move_labels(tokens("x O y")).labels == [:conflict(tokens("x O y")), :exact("y")]
+  expect alignment.move_span(span(1, 2), :widen) == :widened(span(0, 1))
+  expect alignment.move_span(span(2, 3), :narrow) == :narrowed(span(1, 2))
+
+  back = alignment.flipped()
+  expect back.move_labels(tokens("p q")).labels
+    == [:exact("p"), :exact("p"), :conflict(tokens("p q"))]
+  expect back.move_span(span(1, 2), :widen) == :widened(span(2, 3))
+}
+
+test "nor does a token that matches nothing" {
+  moved =
+    aligned("ab 7 Écd", "abÃ ī cd", Rules { target: Markup.byte_level() }).move_labels([1, 2, 3])
+  expect moved.labels == [:conflict([1, 2, 3]), :exact(3), :exact(3)]
 }
 
 test "every token with a byte of an extra character is altered" {
