@@ -102,6 +102,12 @@ pub spec fn keeps_clean_cuts(
   }
 }
 
+// On one side or the other, all of the link's tokens are in both `last` and `next`.
+spec fn is_in_both(link: Link, last: Link, next: Link) -> Bool {
+  (is_within(link.source, last.source) and is_within(link.source, next.source))
+    or (is_within(link.target, last.target) and is_within(link.target, next.target))
+}
+
 pub spec fn ends_at(links: [Link], source: Span, target: Span) -> Bool {
   links.last() is some(last) and last.source.end == source.end and last.target.end == target.end
 }
@@ -119,6 +125,11 @@ pub fn Links.add(edit self, link: Link) {
   claim are_tied(@all, link.source, link.target) and ends_at(@all, link.source, link.target)
   claim link.is_mid_char or keeps_clean_cuts(old @all, @all, link.source.start, link.target.start)
   claim @source_size == old @source_size and @target_size == old @target_size
+
+  // Between two characters, a token that's taken in is only linked to tokens that have both.
+  claim link.is_mid_char or every added in @all[old @all.size..] {
+    added == link or ((old @all).last() is some(last) and is_in_both(added, last, link))
+  }
 
   var filled = link
   if @all.last() is some(last) and link.joins(last) {

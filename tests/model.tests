@@ -18,7 +18,27 @@ fn share_text(a: Byte, b: Byte) -> Bool {
   }
 }
 
-// The source and target tokens that have such a pair of bytes, in order.
+fn is_ignored(byte: Byte) -> Bool { byte.letters.size() == 0 }
+
+// Pairs each token that's all ignored with those of `other` that have text from both sides of it.
+fn ignored_pairs(list: Tokenized, other: Tokenized) -> List<(Int, Int)> {
+  var found = List<(Int, Int)>()
+  for byte in list.bytes {
+    if list.bytes.any(own => own.token == byte.token and not is_ignored(own)) { continue }
+    place = byte.letters.start
+    for token in 0..other.tokens.size {
+      text = other.bytes.filter(own => own.token == token and not is_ignored(own))
+      if text.any(own => own.letters.start < place) and text.any(own => own.letters.end > place) {
+        found.push((byte.token, token))
+      }
+    }
+  }
+
+  found
+}
+
+// The source and target tokens that have such a pair of bytes, or of which one is ignored in the
+// middle of the other, in order.
 fn pairs(
   source: Tokenized,
   target: Tokenized,
@@ -27,10 +47,12 @@ fn pairs(
   var found = Set<(Int, Int)>()
   for a in source.bytes {
     for b in target.bytes {
-      if accepts(a, b) { found.add((a.token, b.token)) }
+      if not is_ignored(a) and not is_ignored(b) and accepts(a, b) { found.add((a.token, b.token)) }
     }
   }
 
+  found.extend(ignored_pairs(source, target))
+  found.extend(ignored_pairs(target, source).map(pair => (pair.1, pair.0)))
   found.keys().sorted()
 }
 
@@ -70,6 +92,21 @@ fn expected_span(sharing: [(Int, Int)], from: Span, on_cut: OnCut) -> MovedSpan 
   }
 }
 
+fn expect_model(source: Tokenized, target: Tokenized, rules: Rules) {
+  alignment = align(source.tokens, target.tokens, rules)
+  expect alignment.is_same_text()
+  expect alignment.groups == expected_groups(pairs(source, target, share_a_letter))
+
+  sharing = pairs(source, target, share_text)
+  expect alignment.move_labels(List.filled_by(source.tokens.size, token => token)).labels
+    == List.filled_by(target.tokens.size, token => expected_label(sharing, token))
+  for from in every_span(source.tokens.size) {
+    for on_cut in OnCut.all {
+      expect alignment.move_span(from, on_cut) == expected_span(sharing, from, on_cut)
+    }
+  }
+}
+
 test "groups, labels and spans of one text go where its bytes went" (seed: u64) {
   var rng = random.new(seed)
   for first in Tokenizer.all {
@@ -79,18 +116,26 @@ test "groups, labels and spans of one text go where its bytes went" (seed: u64) 
     source = first.cut(edit rng, source_text)
     target = second.cut(edit rng, if rng.below(2) == 0 { source_text } else { respelled })
     rules = Rules { source: first.markup(), target: second.markup(), ignore_spaces: false }
-    alignment = align(source.tokens, target.tokens, rules)
-    expect alignment.is_same_text()
-    expect alignment.groups == expected_groups(pairs(source, target, share_a_letter))
+    expect_model(source, target, rules)
+  }
+}
 
-    sharing = pairs(source, target, share_text)
-    expect alignment.move_labels(List.filled_by(source.tokens.size, token => token)).labels
-      == List.filled_by(target.tokens.size, token => expected_label(sharing, token))
-    for from in every_span(source.tokens.size) {
-      for on_cut in OnCut.all {
-        expect alignment.move_span(from, on_cut) == expected_span(sharing, from, on_cut)
-      }
-    }
+// Puts spaces anywhere, even between letters that are one character in another spelling.
+fn spaced(edit rng: random.Rng, text: Str) -> Text {
+  text.char_list().map(char => "{char}" + ["", "", " ", " \u{a0}"][rng.below(4)]).join("")
+}
+
+test "an ignored token shares text just with the tokens that have text from both its sides" (
+  seed: u64,
+) {
+  var rng = random.new(seed)
+  for first in Tokenizer.all {
+    second = Tokenizer.all[rng.below(Tokenizer.all.size)]
+    rows = draft(edit rng, rng.below(5))
+    (source_text, target_text) = (spelled(edit rng, rows), spelled(edit rng, rows))
+    source = first.cut(edit rng, spaced(edit rng, source_text), ignored: " ")
+    target = second.cut(edit rng, spaced(edit rng, target_text), ignored: " ")
+    expect_model(source, target, Rules { source: first.markup(), target: second.markup() })
   }
 }
 

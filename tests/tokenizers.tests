@@ -55,17 +55,19 @@ pub fn Tokenizer.markup(self) -> Markup {
   }
 }
 
-// The byte at `offset` in a character. `letters` is where that character is in the plain text.
+// The byte at `offset` in a character. `letters` is where that character is in the plain text,
+// and is empty if it's ignored.
 pub data Byte { token: Int, char: Char, offset: Int, letters: Span }
 
 pub data Tokenized { tokens: List<Text>, bytes: List<Byte> }
 
-pub fn Tokenizer.cut(self, edit rng: Rng, text: Str) -> Tokenized {
+pub fn Tokenizer.cut(self, edit rng: Rng, text: Str, ignored: Str = "") -> Tokenized {
   var pieces = List<List<u8>>(), bytes = List<Byte>(), letter_count = 0, was_fallback = false
   has_specials = self is not :plain | :treebank
   if has_specials { pieces.push([]) }
   for char in text.chars {
-    letters = Span { start: letter_count, end: letter_count + plain_form(char).char_count() }
+    size = if plain_form(char) == ignored { 0 } else { plain_form(char).char_count() }
+    letters = Span { start: letter_count, end: letter_count + size }
     letter_count = letters.end
     is_fallback = self == :sentence_piece and rng.below(3) > 0
     for offset, byte in "{char}".bytes {
