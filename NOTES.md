@@ -36,10 +36,13 @@
    either list is cut. Those are the marks of U+0900 to U+109F and U+1780 to U+17FF.
 9. With `ignore_marks`, every nonspacing mark is ignored, whatever `ignore_accents` says, and each
    list is otherwise read as it would be without it.
+10. Unknown tokens aside, an ignored token between two characters shares text only with tokens that
+    have text from both sides of it.
 
 ## Other rules
 - A group has no holes. A token between two pieces of one word joins their group, even if it's
-  ignored or matches nothing. Anywhere else, such a token is unmatched.
+  ignored or matches nothing, and rule 10 holds for either kind. Anywhere else, such a token is
+  unmatched.
 - A span is widened or narrowed to the nearest tokens, and not to whole groups.
 - Ignored tokens at a span's edges are left out, and don't make it inexact. An empty span is unmatched.
 - A lone character that two words share in their middles isn't enough to group them.

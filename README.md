@@ -155,8 +155,9 @@ are equal letters and are in order, and panics if they aren't. The proofs above 
 - That the matches are good ones where the texts differ. Short ones are compared with a search of
   every possibility, tests/repeats.tests draws logs and tables, and test/large.stet runs texts as
   long as a book. Where the letters differ at all, matching nothing would meet every claim.
-- Which bytes of a cut character go together. tests/model.tests compares groups, labels and spans
-  with where each byte went, for every pair of tokenizers.
+- Which bytes of a cut character go together, and which tokens an ignored one shares text with.
+  tests/model.tests compares groups, labels and spans with where each byte went, for every pair of
+  tokenizers.
 - What an unknown token stands for. tests/hidden.tests compares that with the words that it hid.
 - Reading BIO tags: which are refused, where an entity ends, and its kind.
 - That `align` and `flipped` never panic, and that every call ends.

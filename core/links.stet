@@ -116,8 +116,8 @@ pub fn Links.new(source_size: Size, target_size: Size) -> Links {
   Links { source_size, target_size, all: [] }
 }
 
-// If the link joins the last one, it takes in any tokens between them, such as an ignored hyphen,
-// so that a group has no holes.
+// If the link joins the last one, any tokens between them, such as an ignored hyphen, are linked
+// too, so that a group has no holes. Those in the middle of a character go with its later byte.
 pub fn Links.add(edit self, link: Link) {
   require link.fits(@source_size, @target_size)
   require if @all.last() is some(last) { link.follows(last) }
@@ -134,11 +134,24 @@ pub fn Links.add(edit self, link: Link) {
   var filled = link
   if @all.last() is some(last) and link.joins(last) {
     if is_within(link.source, last.source) and is_within(link.target, last.target) { return }
-    filled.source.start = min(link.source.start, last.source.end)
-    filled.target.start = min(link.target.start, last.target.end)
+    if link.is_mid_char {
+      filled.source.start = min(link.source.start, last.source.end)
+      filled.target.start = min(link.target.start, last.target.end)
+    } else if last.source.end < link.source.start or last.target.end < link.target.start {
+      // One side has a hole, which goes with the tokens that the links share on the other.
+      @all.push(Link {
+        source: seam(last.source, link.source),
+        target: seam(last.target, link.target),
+      })
+    }
   }
 
   @all.push(filled)
+}
+
+// The tokens that are between the two spans, or that are in both if they overlap.
+fn seam(earlier: Span, later: Span) -> Span {
+  Span { start: min(earlier.end, later.start), end: max(earlier.end, later.start) }
 }
 
 // Links one character's bytes in pairs, given the token that has each of them in each list.
