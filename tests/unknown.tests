@@ -1,4 +1,4 @@
-import tokalign { Markup, Rules, align }
+import tokalign { Group, Markup, Rules, align }
 import ./helpers { aligned, bert, described, span }
 
 test "an unknown token stands for what the other list has in its place" {
@@ -77,6 +77,56 @@ test "those that both lists have beside matched text are paired as far as they g
     == "a=a [UNK]=[UNK] [UNK]=[UNK] b=b <7 <[UNK] >8"
   expect described("[UNK]", "[UNK] [UNK]", both) == "[UNK]=[UNK]+[UNK]"
   expect described("[UNK] [UNK]", "[UNK]", both) == "[UNK]+[UNK]=[UNK]"
+}
+
+test "those at the very start of both lists aren't paired across other tokens" {
+  both = Rules { source: Markup.word_piece(), target: Markup.word_piece() }
+  alignment = aligned("[UNK] 7 8 b", "[UNK] [UNK] b", both)
+  expect alignment.groups == [Group { source: span(3, 4), target: span(2, 3) }]
+  expect alignment.move_labels([1, 2, 3, 4]).labels == [:unmatched, :unmatched, :exact(4)]
+}
+
+test "nor are those at the very end" {
+  both = Rules { source: Markup.word_piece(), target: Markup.word_piece() }
+  alignment = aligned("a 7 8 [UNK]", "a [UNK] [UNK]", both)
+  expect alignment.groups == [Group { source: span(0, 1), target: span(0, 1) }]
+  expect alignment.move_labels([1, 2, 3, 4]).labels == [:exact(1), :unmatched, :unmatched]
+}
+
+// Every list of one to four tokens that are each `known` or unknown.
+fn every_mix(known: Text) -> List<List<Text>> {
+  var mixes = List<List<Text>>()
+  for size in 1..=4 {
+    for bits in 0..(1 << size) {
+      mixes.push(List.filled_by(size, at => if (bits >> at) % 2 == 0 { known } else { "[UNK]" }))
+    }
+  }
+
+  mixes
+}
+
+fn stands_for(unknowns: [Text], others: [Text]) -> Bool {
+  unknowns.all(token => token == "[UNK]") and (others.size == unknowns.size or others.size == 1)
+}
+
+test "at an end, those that stand for nothing are paired only right beside matched text" {
+  both = Rules { source: Markup.word_piece(), target: Markup.word_piece() }
+  (source, target) = (each(every_mix("7")), each(every_mix("8")))
+  if stands_for(source, target) or stands_for(target, source) { return }
+
+  // The word and the unknown tokens beside it in both lists are a group each, and there's no other.
+  count = 1 + source.common_prefix(target).size
+  expect align(["a"] + source, ["a"] + target, both).groups
+    == List.filled_by(count, at => Group { source: span(at, at + 1), target: span(at, at + 1) })
+
+  (i, j) = (source.size + 1 - count, target.size + 1 - count)
+  expect align(source.reversed() + ["a"], target.reversed() + ["a"], both).groups
+    == List.filled_by(count, at => Group {
+      source: span(i + at, i + at + 1),
+      target: span(j + at, j + at + 1),
+    })
+
+  expect align(source, target, both).groups == []
 }
 
 test "what moves through an unknown token is never exact" {
