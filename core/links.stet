@@ -134,7 +134,11 @@ pub fn Links.add(edit self, link: Link) {
   var filled = link
   if @all.last() is some(last) and link.joins(last) {
     if is_within(link.source, last.source) and is_within(link.target, last.target) { return }
-    if link.is_mid_char {
+
+    // A link with no new token on one side can take in the hole itself, which saves a link.
+    if link.is_mid_char
+        or link.source.end == last.source.end
+        or link.target.end == last.target.end {
       filled.source.start = min(link.source.start, last.source.end)
       filled.target.start = min(link.target.start, last.target.end)
     } else if last.source.end < link.source.start or last.target.end < link.target.start {
