@@ -1,32 +1,17 @@
 # Notes
 
 ## Open questions
-- **Is an edge inside a token if the rest of that token matches nothing?** Moving "cat" to "cats", or
-  "York" to "York's" when the source has no "'s", can't be told from a respelling. It's taken as one:
-  the span moves whatever the caller chose, even `:refuse`, and is marked `:altered`.
-- **What do spans count?** Tokens. For offsets in characters, the caller makes each character a token.
-- **Should a word that was replaced be grouped with its replacement?** Only if they share enough
-  characters. "dog" and "cat" in the same place are both unmatched.
-- **Can half a character move exactly?** Yes, if the other list has the very same character and cuts
-  it at the same byte. If it's only the same by the rules, as É and é are, its bytes don't correspond:
-  each of its tokens shares text with all of the other list's, so a span that ends in it is cut.
-- **Should rule 3 cover a character that's ignored or matches nothing?** It doesn't, so the bytes of
-  one may be in different groups, and an exact span may end in the middle of it. The alternative is
-  to join the words on both sides of it into one group.
-- **Should a match be exact if another copy of the word would have done as well?** It is, and the
-  earlier copy is taken. So `= [MASK] = =` is one off against `= = = =`, and only the mask and one
-  `=` are reported. The alternative is a new result for such ties.
-- **Is 64 the right limit for a group of unknown tokens?** Each of its tokens lists all of its labels,
-  so a larger one is left unmatched. The alternative is for `:conflict` to share one list, which
-  would change its type.
-- **Should the Treebank's quote marks match themselves?** They're always read as `"` and `'`, so
-  they're unmatched if the other list has real backticks, unless it's given the same `spellings`.
+- **Should marks be put in the standard order across tokens?** They're only reordered within one.
+  Burmese may have U+103A before U+1037, which isn't that order. If just one list cuts between two
+  such marks, and the lists also differ somewhere else, the word is `:altered` and a token that's
+  only one of the marks may be unmatched. Vowel signs are letters, so this happens by default.
 
 ## Rules that must always hold
 1. Each of my tokens is in exactly one group, or else is listed as unmatched.
 2. Groups never cross: they come in the same order in both lists.
 3. Groups are as small as the matched characters allow, and tokens that share a matched character
-   are never put in different groups.
+   are never put in different groups. This is about matched characters only: the bytes of one that's
+   ignored or matches nothing may be in different groups, and an exact span may end in its middle.
 4. A span whose edge falls inside a token is widened, narrowed or refused as I chose, and is never
    called exact.
 5. A span that's called exact covers the same text as mine, apart from what I said to ignore.
@@ -43,11 +28,21 @@
 - A group has no holes. A token between two pieces of one word joins their group, even if it's
   ignored or matches nothing, and rule 10 holds for either kind. Anywhere else, such a token is
   unmatched.
+- Spans count tokens. For offsets in characters, the caller makes each character a token.
 - A span is widened or narrowed to the nearest tokens, and not to whole groups.
+- An edge isn't inside a token if the rest of that token matches nothing. So "York" moves to "York's"
+  as `:altered` when the source has no "'s", whatever the caller chose, even `:refuse`.
+- Half a character can move exactly, if both lists cut the very same character at the same byte. If
+  it's only the same by the rules, as É and é are, each of its tokens shares text with all of the
+  other list's, so a span that ends in it is cut.
 - Ignored tokens at a span's edges are left out, and don't make it inexact. An empty span is unmatched.
+- A replaced word is unmatched unless it shares enough characters with its replacement. "dog" and
+  "cat" in the same place are both unmatched.
 - A lone character that two words share in their middles isn't enough to group them.
 - If passages were reordered, the longer is matched and the other is unmatched. If an excerpt fits
   two places equally well, it gets the first.
+- Of two copies of a word that fit equally well, the earlier is taken, with no report.
+- The Treebank's quote marks are always read as `"` and `'`, even if the other list has backticks.
 - Composed and decomposed accents are the same text, unless `ignored_chars` has a character of either
   form. The order of several marks on one letter is only put right within a token, and is left as
   it's written if that makes the two texts the same.

@@ -84,6 +84,9 @@ nothing. `Markup.word_piece()` is for BERT, `sentence_piece()` for T5 and Llama 
 GPT-2 and RoBERTa, and `treebank()` for the Penn Treebank. To adjust one, write
 `Markup { ..Markup.word_piece(), suffixes: ["@@"] }`.
 
+The Treebank's markup is for a list whose partner has the original quotes and brackets. It always
+reads the Treebank's quote marks as quotes, so they don't match real backticks in the other list.
+
 | Field | Example | |
 |-|-|-|
 | `prefixes`, `suffixes` | `##`, `@@` | The longest that fits is removed, once |
