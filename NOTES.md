@@ -1,10 +1,7 @@
 # Notes
 
 ## Open questions
-- **Should marks be put in the standard order across tokens?** They're only reordered within one.
-  Burmese may have U+103A before U+1037, which isn't that order. If just one list cuts between two
-  such marks, and the lists also differ somewhere else, the word is `:altered` and a token that's
-  only one of the marks may be unmatched. Vowel signs are letters, so this happens by default.
+None.
 
 ## Rules that must always hold
 1. Each of my tokens is in exactly one group, or else is listed as unmatched.
@@ -23,6 +20,9 @@
    list is otherwise read as it would be without it.
 10. Unknown tokens aside, an ignored token between two characters shares text only with tokens that
     have text from both sides of it.
+11. A span is exact in a window only if that window's passage has all of its text.
+12. A token outside a passage never gets or gives a label, whatever it spells.
+13. No window's label is overruled by a different one without my being told.
 
 ## Other rules
 - A group has no holes. A token between two pieces of one word joins their group, even if it's
@@ -44,8 +44,11 @@
 - Of two copies of a word that fit equally well, the earlier is taken, with no report.
 - The Treebank's quote marks are always read as `"` and `'`, even if the other list has backticks.
 - Composed and decomposed accents are the same text, unless `ignored_chars` has a character of either
-  form. The order of several marks on one letter is only put right within a token, and is left as
-  it's written if that makes the two texts the same.
+  form.
+- The order of several marks on one letter is only put right within a token, and is left as it's
+  written if that makes the two texts the same. So if just one list cuts between two marks that are
+  out of order, as Burmese U+103A U+1037 are, and the lists also differ somewhere else, the word is
+  `:altered` and a token that's only one of the marks may be unmatched.
 - A Greek iota subscript is an accent, so ᾳ is α. It's only ΑΙ if case is ignored, and neither
   accents nor marks are.
 - Unknown tokens take the other list's tokens in their place one for one if the counts agree, and
@@ -60,3 +63,17 @@
 - A byte that's no part of a character matches only the same stray byte.
 - An I- tag with nothing to continue begins an entity. If two entities are widened into one token,
   the first keeps it, and the whole of the second is left out and reported.
+
+## Other rules for windows
+- A document is aligned once, with the joined list: the passages, with each overlap taken once. All
+  that goes to or from a window moves through that list, by the rules above.
+- An overlap is with the passage just before, so after an empty passage it has to be 0.
+- A span that a passage has only a part of is clipped, whatever I chose, and even if it was also
+  altered, widened or narrowed. The part may be just tokens that are ignored.
+- Going back, an empty span is unmatched if it's in the passage or at either end of it, and
+  otherwise is outside.
+- Going back, a token takes its label from the window where it's farthest from the nearer end of the
+  passage, or the earliest if they tie. Tags are compared as they're written, so B-X and I-X disagree.
+- A bad span, count or tag that I give for the document fails just as it does without windows. One
+  that I give for a window names it. Of several faults, counts come before tags, and then the
+  earliest window is named.
