@@ -88,3 +88,13 @@ test "however the lists are cut, an exact span has the same vowel signs" (seed: 
 
   expect alignment.is_same_text() == (source_text == target_text)
 }
+
+test "marks aren't put in order across tokens" {
+  (word, cut) = ("\u{1004}\u{103a}\u{1037}", "\u{1004}\u{103a} \u{1037}")
+  expect aligned(word, cut).move_span(span(0, 1), :refuse) == :exact(span(0, 2))
+
+  // Once the lists differ somewhere else, the marks are no longer left as they're written.
+  alignment = aligned("{word} a", "{cut} a 7")
+  expect alignment.move_span(span(0, 1), :refuse) == :altered(span(0, 1))
+  expect alignment.unmatched_target == [1, 3]
+}
