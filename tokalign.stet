@@ -12,11 +12,13 @@ import ./core/letters {
 }
 import ./core/links { Link, Links, are_linked, are_tied, is_bound, is_clean_cut, reaches }
 import ./core/pairing { Pairing, is_altered, is_matched, pair_tokens }
+import ./core/passages
 import ./core/rules
 import ./core/runs { Run }
 import ./core/span { Side, is_within, overlaps, single }
 
 part spans, labels, tags, proofs/grouped, proofs/same_text
+part windows/joining
 
 // The tokens from `start` up to but not including `end`, counted from 0.
 pub type Span = span.Span
@@ -32,6 +34,9 @@ pub type Markup = rules.Markup
 
 // Whether a tokenizer's tokens are text or bytes: plain, byte_fallback or byte_level.
 pub type Encoding = encodings.Encoding
+
+// Where a window's passage is, both `in_window` and `in_joined`, and the `window_size` in tokens.
+pub type Passage = passages.Passage
 
 pub type Alignment {
   pairing: Pairing,

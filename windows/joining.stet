@@ -1,0 +1,85 @@
+// Joins the passages of a model's windows into one list, and aligns a document with that.
+
+part of tokalign
+
+pub data Window {
+  // All of them, as the model reads them. The window's positions count from the first.
+  tokens: List<Text>,
+  // The tokens that come from the document.
+  passage: Span,
+  // How many tokens at the passage's start repeat the end of the passage before.
+  overlap: Int = 0,
+}
+
+// Something is wrong with this window, or with what was given for it.
+pub data BadWindow { window: Int, fault: WindowFault }
+
+pub type WindowFault =
+  | bad_passage(BadSpan)
+  // The overlap is negative, or is longer than this passage or the one before.
+  | overlap_out_of_range
+  // The overlap isn't written identically in both passages.
+  | overlap_differs
+
+BadWindow is Shown {
+  fn text(self) -> Text {
+    reason: Text = match @fault {
+      :bad_passage(bad) => "the passage {bad}"
+      :overlap_out_of_range =>
+        "the overlap is negative, or longer than this passage or the one before"
+      :overlap_differs => "the overlap isn't written as it is in the passage before"
+    }
+
+    "window {@window}: {reason}"
+  }
+}
+
+pub type WindowAlignment {
+  // The passages, with each overlap taken once.
+  pub readonly joined_tokens: List<Text>,
+  // From the document to those tokens.
+  pub readonly joined: Alignment,
+  // One for each window.
+  pub readonly passages: List<Passage>,
+}
+
+// The document is the rules' source, and the windows are their target.
+pub fn align_windows(
+  document: [Text],
+  windows: [Window],
+  ignoring: Rules = Rules {},
+) -> WindowAlignment fails BadWindow {
+  (joined_tokens, placed) = join_passages(windows)
+  joined = align(document, joined_tokens, ignoring)
+  WindowAlignment { joined_tokens, joined, passages: placed }
+}
+
+fn join_passages(windows: [Window]) -> (List<Text>, List<Passage>) fails BadWindow {
+  var tokens = List<Text>(), placed = List<Passage>()
+  for at, window in windows {
+    before = tokens[placed.last().map(last => last.in_joined.start) else 0..]
+    if window.fault_after(before) is some(fault) { fail BadWindow { window: at, fault } }
+
+    start = tokens.size - window.overlap
+    tokens.extend(window.tokens[window.passage.start + window.overlap..window.passage.end])
+    placed.push(Passage {
+      window_size: window.tokens.size,
+      in_window: window.passage,
+      in_joined: Span { start, end: tokens.size },
+    })
+  }
+
+  (tokens, placed)
+}
+
+// What's wrong with the window, given the passage before its own. For the first, that's empty.
+fn Window.fault_after(self, before: [Text]) -> WindowFault? {
+  if not 0 <= @passage.start <= @passage.end <= @tokens.size {
+    return :bad_passage(BadSpan { span: @passage, size: @tokens.size })
+  }
+
+  own = @tokens[@passage.start..@passage.end]
+  if not 0 <= @overlap <= min(own.size, before.size) { return :overlap_out_of_range }
+  if own[..@overlap] != before[before.size - @overlap..] { return :overlap_differs }
+  none
+}
