@@ -15,10 +15,10 @@ import ./core/pairing { Pairing, is_altered, is_matched, pair_tokens }
 import ./core/passages
 import ./core/rules
 import ./core/runs { Run }
-import ./core/span { Side, is_within, overlaps, single }
+import ./core/span { Side, is_within, overlaps, shifted, single }
 
 part spans, labels, tags, proofs/grouped, proofs/same_text
-part windows/joining
+part windows/joining, windows/spans
 
 // The tokens from `start` up to but not including `end`, counted from 0.
 pub type Span = span.Span

@@ -1,6 +1,16 @@
 // Where each window's passage is, in its window and in the joined list.
 
-import ./span { Span }
+import ./span { Span, overlaps, shifted }
 
 // Both spans are of the same tokens.
 pub data Passage { window_size: Size, in_window: Span, in_joined: Span }
+
+// What to add to a token's position in the joined list, to get its position in the window.
+pub fn Passage.offset(self) -> Int { @in_window.start - @in_joined.start }
+
+// Where the window has the passage's part of a span of the joined list, if it has any.
+pub fn Passage.part_of(self, tokens: Span) -> Span? {
+  if not overlaps(tokens, @in_joined) { return none }
+  shared = Span { start: max(tokens.start, @in_joined.start), end: min(tokens.end, @in_joined.end) }
+  shifted(shared, @offset())
+}

@@ -17,6 +17,10 @@ pub fn from_first_to_last(indexes: [Size]) -> Span {
   Span { start: indexes[0], end: indexes[indexes.size - 1] + 1 }
 }
 
+pub fn shifted(span: Span, offset: Int) -> Span {
+  Span { start: span.start + offset, end: span.end + offset }
+}
+
 // Whether some item is in both.
 pub fn overlaps(a: Span, b: Span) -> Bool {
   claim result == (max(a.start, b.start) < min(a.end, b.end))

@@ -20,6 +20,9 @@ pub type WindowFault =
   | overlap_out_of_range
   // The overlap isn't written identically in both passages.
   | overlap_differs
+  // There's no such window.
+  | missing
+  | bad_span(BadSpan)
 
 BadWindow is Shown {
   fn text(self) -> Text {
@@ -28,6 +31,8 @@ BadWindow is Shown {
       :overlap_out_of_range =>
         "the overlap is negative, or longer than this passage or the one before"
       :overlap_differs => "the overlap isn't written as it is in the passage before"
+      :missing => "there's no such window"
+      :bad_span(bad) => "{bad}"
     }
 
     "window {@window}: {reason}"
@@ -39,6 +44,8 @@ pub type WindowAlignment {
   pub readonly joined_tokens: List<Text>,
   // From the document to those tokens.
   pub readonly joined: Alignment,
+  // The same alignment flipped, which takes too long to do for each span that goes back.
+  back: Alignment,
   // One for each window.
   pub readonly passages: List<Passage>,
 }
@@ -51,7 +58,8 @@ pub fn align_windows(
 ) -> WindowAlignment fails BadWindow {
   (joined_tokens, placed) = join_passages(windows)
   joined = align(document, joined_tokens, ignoring)
-  WindowAlignment { joined_tokens, joined, passages: placed }
+  back = joined.flipped()
+  WindowAlignment { joined_tokens, joined, back, passages: placed }
 }
 
 fn join_passages(windows: [Window]) -> (List<Text>, List<Passage>) fails BadWindow {
