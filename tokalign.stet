@@ -18,7 +18,7 @@ import ./core/runs { Run }
 import ./core/span { Side, is_within, overlaps, shifted, single }
 
 part spans, labels, tags, proofs/grouped, proofs/same_text
-part windows/joining, windows/spans
+part windows/joining, windows/spans, windows/labels
 
 // The tokens from `start` up to but not including `end`, counted from 0.
 pub type Span = span.Span
