@@ -122,12 +122,16 @@ fn tags_for(entities: [Placed], token_count: Size) -> List<Text> {
   var tags = List<Text>.filled(token_count, "O")
   for entity in entities {
     if entity.is_tagged and entity.moved.span() is some(to) {
-      tags[to.start..to.start + 1].fill("B-{entity.kind}")
-      tags[to.start + 1..to.end].fill("I-{entity.kind}")
+      write_entity(edit tags, entity.kind, to)
     }
   }
 
   tags
+}
+
+fn write_entity(edit tags: [Text], kind: Str, to: Span) {
+  tags[to.start..to.start + 1].fill("B-{kind}")
+  tags[to.start + 1..to.end].fill("I-{kind}")
 }
 
 // Each tagged entity has a B- tag and then I- tags all through its span, and every other tag is O.

@@ -14,3 +14,11 @@ pub fn Passage.part_of(self, tokens: Span) -> Span? {
   shared = Span { start: max(tokens.start, @in_joined.start), end: min(tokens.end, @in_joined.end) }
   shifted(shared, @offset())
 }
+
+// The windows whose passages have all of a span of the joined list. They're next to each other,
+// since no passage starts or ends before the one before it.
+pub fn windows_with(passages: [Passage], tokens: Span) -> Span? {
+  start = passages.partition_point(passage => passage.in_joined.end < tokens.end)
+  end = passages.partition_point(passage => passage.in_joined.start <= tokens.start)
+  if start < end { Span { start, end } } else { none }
+}
