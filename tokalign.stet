@@ -12,13 +12,13 @@ import ./core/letters {
 }
 import ./core/links { Link, Links, are_linked, are_tied, is_bound, is_clean_cut, reaches }
 import ./core/pairing { Pairing, is_altered, is_matched, pair_tokens }
-import ./core/passages { windows_with }
+import ./core/passages { most_central, windows_with }
 import ./core/rules
 import ./core/runs { Run }
 import ./core/span { Side, is_within, overlaps, shifted, single }
 
 part spans, labels, tags, proofs/grouped, proofs/same_text
-part windows/joining, windows/spans, windows/labels, windows/tags
+part windows/joining, windows/spans, windows/labels, windows/tags, windows/merging
 
 // The tokens from `start` up to but not including `end`, counted from 0.
 pub type Span = span.Span

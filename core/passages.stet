@@ -22,3 +22,19 @@ pub fn windows_with(passages: [Passage], tokens: Span) -> Span? {
   end = passages.partition_point(passage => passage.in_joined.start <= tokens.start)
   if start < end { Span { start, end } } else { none }
 }
+
+// Of these windows, which all have the token, the one where it's farthest from the nearer end of
+// the passage, or the earliest if they tie.
+pub fn most_central(passages: [Passage], windows: Span, token: Size) -> Size {
+  var best = windows.start
+  for window in windows.start + 1..windows.end {
+    if passages[window].margin(token) > passages[best].margin(token) { best = window }
+  }
+
+  best
+}
+
+// How many of the passage's tokens are between this token of the joined list and the nearer end.
+fn Passage.margin(self, token: Size) -> Int {
+  min(token - @in_joined.start, @in_joined.end - 1 - token)
+}

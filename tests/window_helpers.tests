@@ -1,7 +1,7 @@
 // Documents and windows for the tests, written out or drawn at random.
 
 import random { Rng }
-import tokalign { Markup, Rules, Window, WindowAlignment, align_windows }
+import tokalign { Disagreement, Markup, Rules, Vote, Window, WindowAlignment, align_windows }
 import ./helpers { bert, span, tokens }
 import ./tokenizers { Tokenized, Tokenizer, draft, spelled }
 
@@ -79,3 +79,31 @@ fn decoys(edit rng: Rng, stock: [Text]) -> List<Text> {
 }
 
 pub fn Drawn.aligned(self) -> WindowAlignment { align_windows(@document.tokens, @windows, @rules) }
+
+// Gives each token of the joined list its label, by looking through every window for it.
+pub fn Drawn.merged<L: Copy + Equal>(self, labels: [List<L>]) -> (List<L>, List<Disagreement<L>>) {
+  var merged = List<L>(), disagreements = List<Disagreement<L>>()
+  for token in 0..@joined.tokens.size {
+    var votes = List<Vote<L>>()
+    for window, origins in @origins {
+      at = origins.find(token) else continue
+      votes.push(Vote { window, token: at, label: labels[window][at] })
+    }
+
+    ranked = votes.sorted_by(vote => (-distance(@origins[vote.window], vote.token), vote.window))
+    merged.push(ranked[0].label)
+    if ranked.any(vote => vote.label != ranked[0].label) {
+      disagreements.push(Disagreement { token, votes, winner: ranked[0].window })
+    }
+  }
+
+  (merged, disagreements)
+}
+
+// How far this token of a window is from the nearer end of the passage.
+fn distance(origins: [Int?], at: Size) -> Int {
+  min(
+    origins[..at].count(other => other is not none),
+    origins[at + 1..].count(other => other is not none),
+  )
+}

@@ -23,6 +23,7 @@ pub type WindowFault =
   // There's no such window.
   | missing
   | bad_span(BadSpan)
+  | wrong_count(WrongCount)
 
 BadWindow is Shown {
   fn text(self) -> Text {
@@ -33,6 +34,7 @@ BadWindow is Shown {
       :overlap_differs => "the overlap isn't written as it is in the passage before"
       :missing => "there's no such window"
       :bad_span(bad) => "{bad}"
+      :wrong_count(bad) => "{bad}"
     }
 
     "window {@window}: {reason}"

@@ -24,3 +24,20 @@ fn window_labels<L: Copy>(joined: [MovedLabel<L>], passage: Passage) -> List<Mov
   labels.grow_to(passage.window_size, :unmatched)
   labels
 }
+
+pub data LabelsFromWindows<L> {
+  // How they moved from the joined list, so those that are `lost` are positions in that.
+  moved: MovedLabels<L>,
+  disagreements: List<Disagreement<L>>,
+}
+
+// Takes a label for every token of every window, and only reads those in the passages.
+pub fn WindowAlignment.labels_from_windows<L: Copy + Equal>(
+  self,
+  labels: [List<L>],
+) -> LabelsFromWindows<L> fails WrongWindowCount | BadWindow {
+  @check_counts(labels)
+  (merged, disagreements) = @merged(labels)
+  moved = @back.move_labels(merged) catch _ { panic("each joined token has one label") }
+  LabelsFromWindows { moved, disagreements }
+}
