@@ -1,5 +1,8 @@
 import random
-import tokalign { BadTag, Entity, Misfit, OnCut, Span, WrongCount, align, align_windows }
+import tokalign {
+  BadTag, BadWindow, Disagreement, Entity, Misfit, OnCut, Span, TagsFromWindows, Vote,
+  WindowAlignment, WrongCount, WrongWindowCount, align, align_windows,
+}
 import ./helpers { span, tokens }
 import ./window_helpers { aligned_trip, all_passage, drawn_windows, trip }
 
@@ -116,4 +119,85 @@ test "each window gets its part of the joined list's entities, and clips those i
 
   expect moved.windows.size == drawn.windows.size
   expect moved.misfits == whole.misfits and moved.never_whole == never_whole
+}
+
+fn there_and_back(alignment: WindowAlignment, tags: [Text]) -> TagsFromWindows {
+  in_windows = alignment.tags_to_windows(tags, :widen).windows.map(window => window.tags)
+  alignment.tags_from_windows(in_windows, :widen)
+}
+
+test "tags come back from the windows as they were" {
+  back = there_and_back(aligned_trip(), people_and_places)
+  expect back.moved.tags == people_and_places
+  expect back.moved.misfits == [] and back.disagreements == []
+}
+
+test "an entity that's whole in no window comes back whole, and the windows disagree" {
+  tags = tokens("O B-X I-X I-X O O O")
+  back = there_and_back(aligned_trip(), tags)
+  votes: List<Vote<Text>> = [
+    Vote { window: 0, token: 7, label: "I-X" },
+    Vote { window: 1, token: 4, label: "B-X" },
+  ]
+  expect back.moved.tags == tags and back.moved.misfits == []
+  expect back.disagreements == [Disagreement { token: 3, votes, winner: 0 }]
+}
+
+test "an entity that's cut between passages with no overlap comes back as two" {
+  alignment = align_windows(tokens("New York"), [all_passage("new"), all_passage("york")])
+  back = there_and_back(alignment, ["B-X", "I-X"])
+  expect back.moved.tags == ["B-X", "B-X"] and back.disagreements == []
+}
+
+test "a bad tag fails even if it would be overruled, but isn't read outside a passage" {
+  var tags = behind_question(["O O O O", "O O O O", "O O O O"])
+  tags[1][1] = "?"
+  tags[1][8] = "?"
+  expect aligned_trip().tags_from_windows(tags, :widen).moved.tags == tokens("O O O O O O O")
+
+  at = each(4..8)
+  tags[1][at] = "?"
+  expected = BadWindow { window: 1, fault: :bad_tag(BadTag { token: at, tag: "?" }) }
+  expect aligned_trip().tags_from_windows(tags, :widen) fails BadWindow(e) and e == expected
+  expect "{expected}" == "window 1: the tag of token {at} is \"?\", and not O, B-KIND or I-KIND"
+}
+
+test "going back, there has to be a tag for every token of every window" {
+  tags = behind_question(["? O O O", "O O O O", "O O O"])
+  expect aligned_trip().tags_from_windows(tags, :widen) fails BadWindow {
+    window: 2,
+    fault: :wrong_count(WrongCount { labels: 8, tokens: 9 }),
+  }
+
+  expect aligned_trip().tags_from_windows(tags[..2], :widen) fails WrongWindowCount {
+    lists: 2,
+    windows: 3,
+  }
+}
+
+test "tags come back from the joined list, as a search of every window would merge them" (
+  seed: u64,
+) {
+  var rng = random.new(seed)
+  (drawn, on_cut, stock) = (drawn_windows(edit rng), each(OnCut.all), tokens("O B-X I-X I-Y"))
+  tags = drawn.origins.map(origins => origins.map(origin => {
+    if origin is none { "?" } else { copy stock[rng.below(stock.size)] }
+  }))
+
+  (merged, disagreements) = drawn.merged(tags)
+  flipped = align(drawn.document.tokens, drawn.joined.tokens, drawn.rules).flipped()
+  back = drawn.aligned().tags_from_windows(tags, on_cut)
+  expect back.disagreements == disagreements and back.moved == flipped.move_tags(merged, on_cut)
+}
+
+test "if the passages all overlap, cutting the list into windows changes no tag that comes back" (
+  seed: u64,
+) {
+  var rng = random.new(seed)
+  drawn = drawn_windows(edit rng)
+  if drawn.windows.count(window => window.overlap == 0) > 1 { return }
+  (alignment, tags) = (drawn.aligned(), drawn_entities(edit rng, drawn.document.tokens.size))
+  in_joined = alignment.joined.move_tags(tags, :widen).tags
+  expect there_and_back(alignment, tags).moved
+    == alignment.joined.flipped().move_tags(in_joined, :widen)
 }

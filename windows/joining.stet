@@ -24,6 +24,7 @@ pub type WindowFault =
   | missing
   | bad_span(BadSpan)
   | wrong_count(WrongCount)
+  | bad_tag(BadTag)
 
 BadWindow is Shown {
   fn text(self) -> Text {
@@ -35,6 +36,7 @@ BadWindow is Shown {
       :missing => "there's no such window"
       :bad_span(bad) => "{bad}"
       :wrong_count(bad) => "{bad}"
+      :bad_tag(bad) => "{bad}"
     }
 
     "window {@window}: {reason}"

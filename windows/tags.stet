@@ -63,3 +63,27 @@ fn window_tags(entities: [Entity], passage: Passage, on_cut: OnCut) -> WindowTag
 
   WindowTags { tags, clipped }
 }
+
+pub data TagsFromWindows {
+  // How they moved from the joined list, so each misfit's `from` is a span of that.
+  moved: MovedTags,
+  disagreements: List<Disagreement<Text>>,
+}
+
+// Takes a tag for every token of every window, and only reads those in the passages.
+pub fn WindowAlignment.tags_from_windows(self, tags: [List<Text>], on_cut: OnCut) -> TagsFromWindows
+    fails WrongWindowCount | BadWindow {
+  @check_counts(tags)
+
+  // This comes before the merge, so that a bad tag fails even if it would be overruled.
+  for window, passage in @passages {
+    _ = entities_in(tags[window][passage.in_window.start..passage.in_window.end]) catch bad {
+      token = passage.in_window.start + bad.token
+      fail BadWindow { window, fault: :bad_tag(BadTag { ..bad, token }) }
+    }
+  }
+
+  (merged, disagreements) = @merged(tags)
+  moved = @back.move_tags(merged, on_cut) catch _ { panic("each joined token has one good tag") }
+  TagsFromWindows { moved, disagreements }
+}
