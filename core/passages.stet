@@ -5,6 +5,27 @@ import ./span { Span, overlaps, shifted }
 // Both spans are of the same tokens.
 pub data Passage { window_size: Size, in_window: Span, in_joined: Span }
 
+// The passages cover a joined list of this size, and none starts or ends before an earlier one.
+pub spec fn are_laid_out(passages: [Passage], joined_size: Int) -> Bool {
+  (every passage in passages { fits(passage, joined_size) })
+    and (every j in 0..passages.size {
+      every i in 0..j {
+        passages[i].in_joined.start <= passages[j].in_joined.start
+          and passages[i].in_joined.end <= passages[j].in_joined.end
+      }
+    })
+    and every token in 0..joined_size {
+      any passage in passages { passage.in_joined.has(token) }
+    }
+}
+
+pub spec fn fits(passage: Passage, joined_size: Int) -> Bool {
+  (own, joined) = (passage.in_window, passage.in_joined)
+  0 <= own.start <= own.end <= passage.window_size
+    and 0 <= joined.start <= joined.end <= joined_size
+    and own.end - own.start == joined.end - joined.start
+}
+
 // What to add to a token's position in the joined list, to get its position in the window.
 pub fn Passage.offset(self) -> Int { @in_window.start - @in_joined.start }
 

@@ -53,6 +53,11 @@ pub type WindowAlignment {
   // One for each window.
   pub readonly passages: List<Passage>,
 }
+  claim @joined.target_size() == @joined_tokens.size
+  claim @back.source_size() == @joined.target_size()
+    and @back.target_size() == @joined.source_size()
+  claim identical(@back.pairing, @joined.pairing.flipped())
+  claim are_laid_out(@passages, @joined_tokens.size)
 
 // The document is the rules' source, and the windows are their target.
 pub fn align_windows(
@@ -60,6 +65,13 @@ pub fn align_windows(
   windows: [Window],
   ignoring: Rules = Rules {},
 ) -> WindowAlignment fails BadWindow {
+  claim succeeds == every at in 0..windows.size { is_good_window(windows, at) }
+  claim if fails BadWindow(bad) { is_first_bad_window(windows, bad.window) }
+  claim if succeeds { are_joined(windows, result.joined_tokens, result.passages) }
+  claim if succeeds {
+    identical(result.joined, align(document, result.joined_tokens, ignoring))
+  }
+
   (joined_tokens, placed) = join_passages(windows)
   joined = align(document, joined_tokens, ignoring)
   back = joined.flipped()
@@ -67,8 +79,18 @@ pub fn align_windows(
 }
 
 fn join_passages(windows: [Window]) -> (List<Text>, List<Passage>) fails BadWindow {
+  claim never panics
+  claim succeeds == every at in 0..windows.size { is_good_window(windows, at) }
+  claim if fails BadWindow(bad) { is_first_bad_window(windows, bad.window) }
+  claim if succeeds {
+    are_joined(windows, result.0, result.1) and are_laid_out(result.1, result.0.size)
+  }
+
   var tokens = List<Text>(), placed = List<Passage>()
   for at, window in windows {
+    invariant every earlier in 0..at { is_good_window(windows, earlier) }
+    invariant are_laid_out(placed, tokens.size) and are_joined(windows[..at], tokens, placed)
+
     before = tokens[placed.last().map(last => last.in_joined.start) else 0..]
     if window.fault_after(before) is some(fault) { fail BadWindow { window: at, fault } }
 
@@ -94,4 +116,41 @@ fn Window.fault_after(self, before: [Text]) -> WindowFault? {
   if not 0 <= @overlap <= min(own.size, before.size) { return :overlap_out_of_range }
   if own[..@overlap] != before[before.size - @overlap..] { return :overlap_differs }
   none
+}
+
+// The window's passage is a span of it, and begins with as much of the one before as it says.
+spec fn is_good_window(windows: [Window], at: Int) -> Bool {
+  window = windows.get(at) else return false
+  (start, end, overlap) = (window.passage.start, window.passage.end, window.overlap)
+  if not (0 <= start <= end <= window.tokens.size and 0 <= overlap <= end - start) { return false }
+  before = windows.get(at - 1) else return overlap == 0
+  0 <= before.passage.start <= before.passage.end - overlap
+    and before.passage.end <= before.tokens.size
+    and window.tokens[start..start + overlap]
+      == before.tokens[before.passage.end - overlap..before.passage.end]
+}
+
+spec fn is_first_bad_window(windows: [Window], at: Int) -> Bool {
+  0 <= at < windows.size
+    and not is_good_window(windows, at)
+    and every earlier in 0..at { is_good_window(windows, earlier) }
+}
+
+// Each passage is in the list, and starts its overlap before the end of the last. That's all it
+// has.
+spec fn are_joined(windows: [Window], tokens: [Text], placed: [Passage]) -> Bool {
+  placed.size == windows.size
+    and tokens.size == end_before(placed, placed.size)
+    and every at, passage in placed {
+      passage.window_size == windows[at].tokens.size
+        and passage.in_window == windows[at].passage
+        and passage.in_joined.start == end_before(placed, at) - windows[at].overlap
+        and fits(passage, tokens.size)
+        and tokens[passage.in_joined.start..passage.in_joined.end]
+          == windows[at].tokens[passage.in_window.start..passage.in_window.end]
+    }
+}
+
+spec fn end_before(placed: [Passage], at: Int) -> Int {
+  if placed.get(at - 1) is some(last) { last.in_joined.end } else { 0 }
 }
