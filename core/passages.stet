@@ -27,7 +27,11 @@ pub spec fn fits(passage: Passage, joined_size: Int) -> Bool {
 }
 
 // What to add to a token's position in the joined list, to get its position in the window.
-pub fn Passage.offset(self) -> Int { @in_window.start - @in_joined.start }
+pub fn Passage.offset(self) -> Int {
+  claim @in_joined.start + result == @in_window.start
+
+  @in_window.start - @in_joined.start
+}
 
 // Where the window has the passage's part of a span of the joined list, if it has any.
 pub fn Passage.part_of(self, tokens: Span) -> Span? {

@@ -18,6 +18,8 @@ pub fn from_first_to_last(indexes: [Size]) -> Span {
 }
 
 pub fn shifted(span: Span, offset: Int) -> Span {
+  claim result.start == span.start + offset and result.end == span.end + offset
+
   Span { start: span.start + offset, end: span.end + offset }
 }
 

@@ -56,7 +56,7 @@ pub type WindowAlignment {
   claim @joined.target_size() == @joined_tokens.size
   claim @back.source_size() == @joined.target_size()
     and @back.target_size() == @joined.source_size()
-  claim identical(@back.pairing, @joined.pairing.flipped())
+  claim identical(@back, @joined.flipped())
   claim are_laid_out(@passages, @joined_tokens.size)
 
 // The document is the rules' source, and the windows are their target.

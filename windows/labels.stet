@@ -11,6 +11,18 @@ pub data LabelsInWindows<L> {
 
 pub fn WindowAlignment.labels_to_windows<L: Copy + Equal>(self, labels: [L]) -> LabelsInWindows<L>
     fails WrongCount {
+  claim never panics
+  claim succeeds == (labels.size == @joined.source_size())
+  claim if succeeds {
+    result.windows.size == @passages.size and result.lost == @joined.unmatched_source
+  }
+
+  claim if succeeds {
+    every window, passage in @passages {
+      are_in_window(result.windows[window], @joined.move_labels(labels).labels, passage)
+    }
+  }
+
   moved = @joined.move_labels(labels)
   LabelsInWindows {
     windows: @passages.map(passage => window_labels(moved.labels, passage)),
@@ -19,10 +31,29 @@ pub fn WindowAlignment.labels_to_windows<L: Copy + Equal>(self, labels: [L]) -> 
 }
 
 fn window_labels<L: Copy>(joined: [MovedLabel<L>], passage: Passage) -> List<MovedLabel<L>> {
+  proved require fits(passage, joined.size)
+  claim are_in_window(result, joined, passage)
+
   var labels = List<MovedLabel<L>>.filled(passage.in_window.start, :unmatched)
   labels.extend(joined[passage.in_joined.start..passage.in_joined.end])
   labels.grow_to(passage.window_size, :unmatched)
   labels
+}
+
+// Each token of the passage has its label from the joined list, and no other token has one.
+spec fn are_in_window<L: Copy>(
+  own: [MovedLabel<L>],
+  joined: [MovedLabel<L>],
+  passage: Passage,
+) -> Bool {
+  own.size == passage.window_size and every token, label in own {
+    if passage.in_window.has(token) {
+      joined.get(token - passage.in_window.start + passage.in_joined.start) is some(original)
+        and identical(label, original)
+    } else {
+      label is :unmatched
+    }
+  }
 }
 
 pub data LabelsFromWindows<L> {

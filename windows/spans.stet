@@ -19,6 +19,8 @@ pub type WindowSpan =
 
 // Where the span went, however well it fits, and even if that's only a part of it.
 pub fn WindowSpan.span(self) -> Span? {
+  claim (result is none) == (self is :vanished | :refused | :unmatched | :outside)
+
   match self {
     :exact(to) | :altered(to) | :widened(to) | :narrowed(to) | :clipped(to) => to
     :vanished | :refused | :unmatched | :outside => none
@@ -27,6 +29,21 @@ pub fn WindowSpan.span(self) -> Span? {
 
 pub fn WindowAlignment.span_to_window(self, window: Int, from: Span, on_cut: OnCut) -> WindowSpan
     fails BadWindow | BadSpan {
+  claim never panics
+  claim succeeds
+    == (0 <= window < @passages.size and 0 <= from.start <= from.end <= @joined.source_size())
+  claim if fails BadWindow(bad) { bad.window == window }
+  claim if succeeds {
+    is_in_window(result, @joined.move_span(from, on_cut), @passages[window])
+  }
+
+  // An exact span is in the passage, and has there all of the text that it has in the document.
+  claim if succeeds and result is :exact(to) {
+    is_within(to, @passages[window].in_window)
+      and text_of(@joined.pairing.source, from)
+        == text_of(@joined.pairing.target, shifted(to, -@passages[window].offset()))
+  }
+
   passage = @passage_of(window)
   moved = @joined.move_span(from, on_cut)
   if moved.span() is some(to) and not is_within(to, passage.in_joined) {
@@ -38,6 +55,18 @@ pub fn WindowAlignment.span_to_window(self, window: Int, from: Span, on_cut: OnC
 
 pub fn WindowAlignment.span_from_window(self, window: Int, from: Span, on_cut: OnCut) -> WindowSpan
     fails BadWindow {
+  claim never panics
+  claim succeeds
+    == (@passages.get(window) is some(own) and 0 <= from.start <= from.end <= own.window_size)
+  claim if fails BadWindow(bad) { bad.window == window }
+  claim if succeeds {
+    (result is :outside) == not is_within(from, @passages[window].in_window)
+  }
+
+  claim if succeeds and result is not :outside {
+    is_same_result(result, @back.move_span(shifted(from, -@passages[window].offset()), on_cut), 0)
+  }
+
   passage = @passage_of(window)
   if not 0 <= from.start <= from.end <= passage.window_size {
     fail BadWindow { window, fault: :bad_span(BadSpan { span: from, size: passage.window_size }) }
@@ -63,5 +92,27 @@ fn MovedSpan.as_window_span(self, offset: Int) -> WindowSpan {
     :vanished => :vanished
     :refused => :refused
     :unmatched => :unmatched
+  }
+}
+
+// The window has what its passage has of a span that `moved` to the joined list.
+spec fn is_in_window(got: WindowSpan, moved: MovedSpan, passage: Passage) -> Bool {
+  offset = passage.in_window.start - passage.in_joined.start
+  to = moved.span() else return is_same_result(got, moved, offset)
+  (start, end) = (max(to.start, passage.in_joined.start), min(to.end, passage.in_joined.end))
+  if start >= end { return got is :outside }
+  if start == to.start and end == to.end { return is_same_result(got, moved, offset) }
+  got is :clipped(kept) and kept.start == start + offset and kept.end == end + offset
+}
+
+spec fn is_same_result(got: WindowSpan, moved: MovedSpan, offset: Int) -> Bool {
+  match (got, moved) {
+    (:exact(own), :exact(to))
+      | (:altered(own), :altered(to))
+      | (:widened(own), :widened(to))
+      | (:narrowed(own), :narrowed(to)) =>
+        own.start == to.start + offset and own.end == to.end + offset
+    (:vanished, :vanished) | (:refused, :refused) | (:unmatched, :unmatched) => true
+    else => false
   }
 }
