@@ -12,7 +12,7 @@ import ./core/letters {
 }
 import ./core/links { Link, Links, are_linked, are_tied, is_bound, is_clean_cut, reaches }
 import ./core/pairing { Pairing, is_altered, is_matched, pair_tokens }
-import ./core/passages { are_laid_out, fits, most_central, windows_with }
+import ./core/passages { are_laid_out, fits, most_central, windows_with, wins }
 import ./core/rules
 import ./core/runs { Run }
 import ./core/span { Side, is_within, overlaps, shifted, single }

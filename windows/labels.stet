@@ -67,6 +67,13 @@ pub fn WindowAlignment.labels_from_windows<L: Copy + Equal>(
   self,
   labels: [List<L>],
 ) -> LabelsFromWindows<L> fails WrongWindowCount | BadWindow {
+  claim never panics
+  claim succeeds == have_right_counts(labels, @passages)
+  claim if succeeds {
+    identical(result.moved, @back.move_labels(@merged(labels).0))
+      and identical(result.disagreements, @merged(labels).1)
+  }
+
   @check_counts(labels)
   (merged, disagreements) = @merged(labels)
   moved = @back.move_labels(merged) catch _ { panic("each joined token has one label") }

@@ -24,6 +24,8 @@ WrongWindowCount is Shown {
 }
 
 fn WindowAlignment.check_counts<L>(self, labels: [List<L>]) fails WrongWindowCount | BadWindow {
+  claim succeeds == have_right_counts(labels, @passages)
+
   if labels.size != @passages.size {
     fail WrongWindowCount { lists: labels.size, windows: @passages.size }
   }
@@ -40,11 +42,31 @@ fn WindowAlignment.merged<L: Copy + Equal>(
   self,
   labels: [List<L>],
 ) -> (List<L>, List<Disagreement<L>>) {
+  proved require have_right_counts(labels, @passages)
+  claim never panics
+  claim result.0.size == @joined_tokens.size
+  claim every token, label in result.0 { is_most_central(label, token, labels, @passages) }
+  claim every found in result.1 { is_true_report(found, labels, @passages) }
+  claim are_all_told(result.1, result.0, labels, @passages)
+  claim every at in 1..result.1.size { result.1[at - 1].token < result.1[at].token }
+
   var merged = List<L>(), disagreements = List<Disagreement<L>>()
   for token in 0..@joined_tokens.size {
+    invariant merged.size == token
+    invariant every done, label in merged { is_most_central(label, done, labels, @passages) }
+    invariant every found in disagreements {
+      found.token < token and is_true_report(found, labels, @passages)
+    }
+
+    invariant are_all_told(disagreements, merged, labels, @passages)
+
     windows = windows_with(@passages, single(token)) else panic("each token is from a passage")
     votes = @votes_on(token, windows, labels)
     winner = most_central(@passages, windows, token)
+    prove every window, passage in @passages {
+      not passage.in_joined.has(token) or votes[window - windows.start].window == window
+    }
+
     merged.push(votes[winner - windows.start].label)
     if votes[1..].any(vote => vote.label != votes[0].label) {
       disagreements.push(Disagreement { token, votes, winner })
@@ -60,6 +82,18 @@ fn WindowAlignment.votes_on<L: Copy>(
   windows: Span,
   labels: [List<L>],
 ) -> List<Vote<L>> {
+  proved require have_right_counts(labels, @passages)
+  proved require 0 <= windows.start < windows.end <= @passages.size
+  proved require every window in windows.start..windows.end {
+    @passages[window].in_joined.has(token)
+  }
+
+  claim never panics
+  claim result.size == windows.size()
+  claim every at, vote in result {
+    vote.window == windows.start + at and is_true_vote(vote, token, labels, @passages)
+  }
+
   var votes = List<Vote<L>>()
   for window in windows.start..windows.end {
     own = token + @passages[window].offset()
@@ -67,4 +101,69 @@ fn WindowAlignment.votes_on<L: Copy>(
   }
 
   votes
+}
+
+spec fn have_right_counts<L>(labels: [List<L>], placed: [Passage]) -> Bool {
+  labels.size == placed.size
+    and every window, passage in placed { labels[window].size == passage.window_size }
+}
+
+// The window's label for a token of the joined list, if its passage has that token.
+spec fn label_in<L: Copy>(window: Int, token: Int, labels: [List<L>], placed: [Passage]) -> L? {
+  passage = try placed.get(window)
+  if not passage.in_joined.has(token) { return none }
+  (try labels.get(window)).get(passage.in_window.start + token - passage.in_joined.start)
+}
+
+spec fn is_most_central<L: Copy>(
+  label: L,
+  token: Int,
+  labels: [List<L>],
+  placed: [Passage],
+) -> Bool {
+  any window in 0..placed.size {
+    wins(window, token, placed)
+      and label_in(window, token, labels, placed) is some(own)
+      and identical(own, label)
+  }
+}
+
+spec fn is_true_vote<L: Copy>(
+  vote: Vote<L>,
+  token: Int,
+  labels: [List<L>],
+  placed: [Passage],
+) -> Bool {
+  label_in(vote.window, token, labels, placed) is some(label)
+    and identical(label, vote.label)
+    and vote.token - placed[vote.window].in_window.start
+      == token - placed[vote.window].in_joined.start
+}
+
+// The votes are those of all the token's windows, and they do differ.
+spec fn is_true_report<L: Copy + Equal>(
+  found: Disagreement<L>,
+  labels: [List<L>],
+  placed: [Passage],
+) -> Bool {
+  wins(found.winner, found.token, placed)
+    and (any vote in found.votes { vote.label != found.votes[0].label })
+    and (every vote in found.votes { is_true_vote(vote, found.token, labels, placed) })
+    and every window, passage in placed {
+      not passage.in_joined.has(found.token) or any vote in found.votes { vote.window == window }
+    }
+}
+
+// No window's label is overruled by a different one, unless its token is reported.
+spec fn are_all_told<L: Copy + Equal>(
+  told: [Disagreement<L>],
+  merged: [L],
+  labels: [List<L>],
+  placed: [Passage],
+) -> Bool {
+  every token, taken in merged {
+    (any found in told { found.token == token }) or every window in 0..placed.size {
+      if label_in(window, token, labels, placed) is some(own) { own == taken }
+    }
+  }
 }
