@@ -148,6 +148,10 @@ spec fn spell_out(tags: [Text], entities: [Placed]) -> Bool {
 
 spec fn is_tag(tag: [u8], role: u8, kind: [u8]) -> Bool { tag == [role, '-'] + kind }
 
+spec fn is_good_tag(tag: [u8]) -> Bool {
+  tag == ['O'] or (tag.size > 2 and (tag[0] == 'B' or tag[0] == 'I') and tag[1] == '-')
+}
+
 spec fn are_apart(entities: [(Str, Span)], token_count: Int) -> Bool {
   (every entity in entities { 0 <= entity.1.start < entity.1.end <= token_count })
     and every at in 1..entities.size { entities[at - 1].1.end <= entities[at].1.start }
@@ -155,6 +159,11 @@ spec fn are_apart(entities: [(Str, Span)], token_count: Int) -> Bool {
 
 // An I- tag that has nothing of its kind to continue begins an entity, as it does in IOB1.
 fn entities_in(tags: [Text]) -> List<(Str, Span)> {
+  claim succeeds == every tag in tags { is_good_tag(tag) }
+  claim if fails BadTag(bad) {
+    bad.token < tags.size and bad.tag == tags[bad.token] and not is_good_tag(bad.tag)
+  }
+
   claim if succeeds { are_apart(result, tags.size) }
 
   // No tag is skipped.

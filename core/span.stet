@@ -31,6 +31,8 @@ pub fn overlaps(a: Span, b: Span) -> Bool {
 }
 
 pub fn is_within(inner: Span, outer: Span) -> Bool {
+  claim result == (inner.start >= outer.start and inner.end <= outer.end)
+
   outer.start <= inner.start and inner.end <= outer.end
 }
 

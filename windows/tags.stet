@@ -24,6 +24,18 @@ pub data Entity { kind: Text, from: Span, to: Span }
 // A clipped entity is tagged as far as the passage has it, unless `on_cut` is `:refuse`.
 pub fn WindowAlignment.tags_to_windows(self, tags: [Text], on_cut: OnCut) -> TagsInWindows
     fails WrongCount | BadTag {
+  claim never panics
+  claim succeeds == (tags.size == @joined.source_size() and entities_in(tags) succeeds)
+  claim if succeeds { result.misfits == @joined.move_tags(tags, on_cut).misfits }
+  claim if succeeds {
+    are_given_out(
+      result,
+      tagged_entities(@joined.placed(entities_in(tags), on_cut)),
+      @passages,
+      on_cut,
+    )
+  }
+
   if tags.size != @joined.source_size() {
     fail WrongCount { labels: tags.size, tokens: @joined.source_size() }
   }
@@ -33,11 +45,29 @@ pub fn WindowAlignment.tags_to_windows(self, tags: [Text], on_cut: OnCut) -> Tag
   TagsInWindows {
     windows: @passages.map(passage => window_tags(tagged, passage, on_cut)),
     misfits: placed.filter(entity => entity.moved is not :exact(_)),
-    never_whole: tagged.filter(entity => windows_with(@passages, entity.to) is none),
+    never_whole: whole_in_none(tagged, @passages),
   }
 }
 
 fn tagged_entities(placed: [Placed]) -> List<Entity> {
+  proved require every at, entity in placed {
+    entity.is_tagged == has_room(entity.moved, placed[..at])
+  }
+
+  proved require every entity in placed {
+    if tagged_span(entity) is some(to) { to.start < to.end }
+  }
+
+  claim never panics
+  claim are_in_turn(result)
+  claim every entity in result {
+    any other in placed { is_entity_of(entity, other) }
+  }
+
+  claim every other in placed {
+    not other.is_tagged or any entity in result { is_entity_of(entity, other) }
+  }
+
   var tagged = List<Entity>()
   for entity in placed {
     if entity.is_tagged and entity.moved.span() is some(to) {
@@ -48,7 +78,25 @@ fn tagged_entities(placed: [Placed]) -> List<Entity> {
   tagged
 }
 
+fn whole_in_none(entities: [Entity], placed: [Passage]) -> List<Entity> {
+  proved require passages.are_in_order(placed)
+  claim never panics
+  claim are_never_whole(result, entities, placed)
+
+  var found = List<Entity>()
+  for entity in entities {
+    if windows_with(placed, entity.to) is none { found.push(entity) }
+  }
+
+  found
+}
+
 fn window_tags(entities: [Entity], passage: Passage, on_cut: OnCut) -> WindowTags {
+  proved require are_in_turn(entities) and fits(passage, passage.in_joined.end)
+  claim never panics
+  claim are_tagged(result.tags, entities, passage, on_cut)
+  claim are_clipped(result.clipped, entities, passage)
+
   // Looking at every entity for each window would take quadratic time.
   first = entities.partition_point(entity => entity.to.end <= passage.in_joined.start)
   end = entities.partition_point(entity => entity.to.start < passage.in_joined.end)
@@ -64,6 +112,82 @@ fn window_tags(entities: [Entity], passage: Passage, on_cut: OnCut) -> WindowTag
   WindowTags { tags, clipped }
 }
 
+// No entity is empty, and each ends before the next starts.
+spec fn are_in_turn(entities: [Entity]) -> Bool {
+  every j, entity in entities {
+    entity.to.start < entity.to.end and every i in 0..j { entities[i].to.end <= entity.to.start }
+  }
+}
+
+spec fn is_entity_of(entity: Entity, placed: Placed) -> Bool {
+  entity.kind == placed.kind and entity.from == placed.from and tagged_span(placed) == entity.to
+}
+
+spec fn are_given_out(
+  got: TagsInWindows,
+  entities: [Entity],
+  placed: [Passage],
+  on_cut: OnCut,
+) -> Bool {
+  got.windows.size == placed.size
+    and (every window, own in got.windows {
+      are_tagged(own.tags, entities, placed[window], on_cut)
+        and are_clipped(own.clipped, entities, placed[window])
+    })
+    and are_never_whole(got.never_whole, entities, placed)
+}
+
+spec fn are_never_whole(found: [Entity], entities: [Entity], placed: [Passage]) -> Bool {
+  (every entity in found { entities.has(entity) }) and every entity in entities {
+    found.has(entity) == not any passage in placed { is_within(entity.to, passage.in_joined) }
+  }
+}
+
+// Each entity has a B- tag and then I- tags all through the passage's part of it, unless it's
+// clipped and refused. Every other tag is O.
+spec fn are_tagged(tags: [Text], entities: [Entity], passage: Passage, on_cut: OnCut) -> Bool {
+  tags.size == passage.window_size and every token, tag in tags {
+    (tag == "O" or any entity in entities { tags_token(entity, token, passage, on_cut) })
+      and every entity in entities {
+        if tags_token(entity, token, passage, on_cut) {
+          is_tag(
+            tag,
+            if tags_token(entity, token - 1, passage, on_cut) { 'I' } else { 'B' },
+            entity.kind,
+          )
+        }
+      }
+  }
+}
+
+spec fn tags_token(entity: Entity, token: Int, passage: Passage, on_cut: OnCut) -> Bool {
+  is_in_part(entity, token, passage)
+    and (on_cut != :refuse or is_within(entity.to, passage.in_joined))
+}
+
+// This token of the window is in the passage, and is one of the entity's.
+spec fn is_in_part(entity: Entity, token: Int, passage: Passage) -> Bool {
+  passage.in_window.start <= token < passage.in_window.end
+    and entity.to.start <= token - passage.in_window.start + passage.in_joined.start < entity.to.end
+}
+
+spec fn are_clipped(clipped: [Entity], entities: [Entity], passage: Passage) -> Bool {
+  (every kept in clipped {
+    any entity in entities { is_clipped_to(entity, kept, passage) }
+  })
+    and every entity in entities {
+      not overlaps(entity.to, passage.in_joined)
+        or is_within(entity.to, passage.in_joined)
+        or any kept in clipped { is_clipped_to(entity, kept, passage) }
+    }
+}
+
+spec fn is_clipped_to(entity: Entity, kept: Entity, passage: Passage) -> Bool {
+  kept.kind == entity.kind
+    and kept.from == entity.from
+    and is_in_window(:clipped(kept.to), :exact(entity.to), passage)
+}
+
 pub data TagsFromWindows {
   // How they moved from the joined list, so each misfit's `from` is a span of that.
   moved: MovedTags,
@@ -73,6 +197,15 @@ pub data TagsFromWindows {
 // Takes a tag for every token of every window, and only reads those in the passages.
 pub fn WindowAlignment.tags_from_windows(self, tags: [List<Text>], on_cut: OnCut) -> TagsFromWindows
     fails WrongWindowCount | BadWindow {
+  claim never panics
+  claim succeeds
+    == (have_right_counts(tags, @passages)
+      and every window, passage in @passages { has_good_tags(tags[window], passage) })
+  claim if succeeds {
+    result.moved == @back.move_tags(@merged(tags).0, on_cut)
+      and identical(result.disagreements, @merged(tags).1)
+  }
+
   @check_counts(tags)
 
   // This comes before the merge, so that a bad tag fails even if it would be overruled.
@@ -86,4 +219,8 @@ pub fn WindowAlignment.tags_from_windows(self, tags: [List<Text>], on_cut: OnCut
   (merged, disagreements) = @merged(tags)
   moved = @back.move_tags(merged, on_cut) catch _ { panic("each joined token has one good tag") }
   TagsFromWindows { moved, disagreements }
+}
+
+spec fn has_good_tags(tags: [Text], passage: Passage) -> Bool {
+  every token, tag in tags { not passage.in_window.has(token) or is_good_tag(tag) }
 }
