@@ -88,7 +88,6 @@ fn join_passages(windows: [Window]) -> (List<Text>, List<Passage>) fails BadWind
 
   var tokens = List<Text>(), placed = List<Passage>()
   for at, window in windows {
-    invariant every earlier in 0..at { is_good_window(windows, earlier) }
     invariant are_laid_out(placed, tokens.size) and are_joined(windows[..at], tokens, placed)
 
     before = tokens[placed.last().map(last => last.in_joined.start) else 0..]

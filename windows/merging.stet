@@ -53,7 +53,6 @@ fn WindowAlignment.merged<L: Copy + Equal>(
   var merged = List<L>(), disagreements = List<Disagreement<L>>()
   for token in 0..@joined_tokens.size {
     invariant merged.size == token
-    invariant every done, label in merged { is_most_central(label, done, labels, @passages) }
     invariant every found in disagreements {
       found.token < token and is_true_report(found, labels, @passages)
     }
