@@ -63,6 +63,90 @@ The last three fail if the span is outside the source, the number of labels is w
 | `:conflict` | labels | The token overlaps several labels, which are all given for you to choose from. |
 | `:unmatched` | both | The other list has nothing for it. |
 
+## Windows
+A model reads a long document in overlapping windows, often each behind a question. Align the
+document with all of them at once, so that the question isn't matched with it, and a word that a
+window cuts short isn't taken for a respelling.
+
+```stet
+import you/tokalign { Markup, Rules, Span, Window, WindowAlignment, align_windows }
+
+fn split(text: Str) -> List<Text> { text.words().map(word => copy word) }
+
+fn window(passage: Str, overlap: Int) -> Window {
+  tokens = split("[CLS] anna ? [SEP] {passage} [SEP]")
+  Window { tokens, passage: Span { start: 4, end: tokens.size - 1 }, overlap }
+}
+
+fn trip() -> WindowAlignment {
+  document = split("Anna left New York for Washington today")
+  windows = [
+    window("an ##na left new", overlap: 0),
+    window("new york for wash", overlap: 1),
+    window("for wash ##ington today", overlap: 2),
+  ]
+
+  align_windows(document, windows, Rules { target: Markup.word_piece() })
+}
+
+test "an answer goes to each window, and comes back" {
+  (alignment, new_york) = (trip(), Span { start: 2, end: 4 })
+  expect alignment.span_to_window(0, new_york, :widen) == :clipped(Span { start: 7, end: 8 })
+  expect alignment.span_to_window(1, new_york, :widen) == :exact(Span { start: 4, end: 6 })
+  expect alignment.span_to_window(2, new_york, :widen) == :outside
+
+  expect alignment.span_from_window(1, Span { start: 4, end: 6 }, :widen) == :exact(new_york)
+  expect alignment.span_from_window(1, Span { start: 1, end: 2 }, :widen) == :outside  // anna
+}
+
+test "a document's tags go to its windows, and come back" {
+  (alignment, tags) = (trip(), split("B-PER O B-LOC I-LOC O B-LOC O"))
+  there = alignment.tags_to_windows(tags, :widen)
+  expect there.windows[1].tags == split("O O O O B-LOC I-LOC O B-LOC O")
+  expect there.windows[1].clipped[0].from == Span { start: 5, end: 6 }  // Washington
+  expect there.misfits == [] and there.never_whole == []
+
+  predicted = there.windows.map(own => own.tags)  // These would come from the model.
+  back = alignment.tags_from_windows(predicted, :widen)
+  expect back.moved.tags == tags and back.moved.misfits == [] and back.disagreements == []
+}
+```
+
+A Window has all of its `tokens`, which its positions count from. Its `passage` is the span of them
+that comes from the document, and its `overlap` is how many tokens at the passage's start repeat the
+end of the passage before. The passages, with each overlap taken once, make the *joined list*, and
+everything moves by way of that. The document is the rules' `source`, and the windows their `target`.
+
+`align_windows(document, windows, rules)` fails with a BadWindow, which names the window, if a passage
+isn't a span of its window, or an overlap is negative, is longer than either passage, or isn't
+written identically in both. Otherwise it returns a WindowAlignment, which has:
+
+| | |
+|-|-|
+| `joined_tokens`, `joined` | The joined list, and the document's Alignment with it. |
+| `passages` | Where each passage is, `in_window` and `in_joined`. |
+| `span_to_window(window, span, on_cut)` | Moves a span to the joined list, and keeps that result if it has no span or the passage has all of it. Otherwise it's `:clipped` to the passage's part, or is `:outside`. |
+| `labels_to_windows(labels)` | Gives each passage's tokens what they get in the joined list. Other tokens are unmatched. |
+| `tags_to_windows(tags, on_cut)` | Gives each window the joined list's entities, and lists those that it `clipped`. These begin with `B-`, or are left out if you chose `:refuse`. It also lists the joined list's `misfits`, and its entities that are `never_whole` in a window. |
+| `span_from_window(window, span, on_cut)` | Moves a span as it would from the joined list. If it isn't all in the passage, it's `:outside`. |
+| `labels_from_windows(labels)`, `tags_from_windows(tags, on_cut)` | Take a list for each window, with one for each of its tokens, and only read those in the passages. They return how those `moved` from the joined list, and the `disagreements`. |
+
+Going back, a token that's in several windows takes its label from the one where it's farthest from
+the nearer end of the passage, or the earliest if they tie. If they don't all agree, a Disagreement
+has its position and label in each. A Disagreement's own `token`, `moved.lost` and the `from` of each
+of `moved.misfits` are positions in the joined list.
+
+Let the passages overlap if you move tags. Each part of a clipped entity begins with `B-`, so one
+that's cut where there's no overlap comes back as two.
+
+A bad span, count or tag for the document fails as it does without windows. One for a window fails
+with a BadWindow that holds the same error, even if the tag would be overruled, and so does naming a
+window that doesn't exist. The wrong number of lists fails with WrongWindowCount.
+
+Moving labels or tags takes time about in proportion to the document and the windows together, and to
+the conflicts that are returned, since each window gets its own copy of those. For 200,000 words in
+1,500 windows, aligning takes 0.15 s if the texts are the same, and each move less than 0.1 s.
+
 ## Rules
 | Field | Default | What's ignored in both lists |
 |-|-|-|
@@ -133,7 +217,8 @@ at any length:
 - An entity that doesn't move exactly is in `misfits`, and no other is. One is left out of the tags
   only if it has no span or an earlier one took its first token, and never if it's exact. The rest
   are written in full, and every other tag is `O`. Each source tag but `O` is in some entity.
-- Moving a span, labels or tags never panics.
+- A tag is refused exactly when it isn't `O`, `B-KIND` or `I-KIND`.
+- Moving a span, labels or tags never panics, with windows or without.
 
 These hold given which tokens were found to share text. Each token of a matched letter is proved
 to be paired with a token of its match. That no pair is missing or extra is otherwise only tested.
@@ -145,6 +230,20 @@ to be paired with a token of its match. That no pair is missing or extra is othe
   only those that do.
 - A target token gets every label of the source tokens that it shares text with, and no other, and
   has a conflict exactly when they differ. The lost labels are those of the unmatched source tokens.
+
+These hold for any windows, and say how they follow from the joined list's alignment:
+- `align_windows` fails exactly when a passage or an overlap is bad, and names the first such window.
+  Otherwise the document is aligned with the passages, each overlap taken once, and nothing else.
+- A span keeps its result, is clipped or is outside just as the table says, in both directions. One
+  that's exact in a window is all in the passage, and has there the same letters as yours.
+- A passage's token gets the label that it gets in the joined list, and any other is unmatched.
+- A window's tags are its part of each entity that's tagged in the joined list, unless that's clipped
+  and refused, and otherwise are `O`. The entities that are listed as clipped, as misfits or as never
+  whole are just those that are.
+- Going back, each token's label or tag is from the passage where it's farthest from the nearer end,
+  or the earliest of those, and never from outside a passage. A token is reported exactly when its
+  windows disagree, with its position and label in each.
+- Each move fails exactly when a window doesn't exist, or a span, a count or a tag that it reads is bad.
 
 What's said of labels is proved for labels that are Ints.
 
@@ -162,5 +261,8 @@ are equal letters and are in order, and panics if they aren't. The proofs above 
   tests/model.tests compares groups, labels and spans with where each byte went, for every pair of
   tokenizers.
 - What an unknown token stands for. tests/hidden.tests compares that with the words that it hid.
-- Reading BIO tags: which are refused, where an entity ends, and its kind.
-- That `align` and `flipped` never panic, and that every call ends.
+- Reading BIO tags: where an entity ends, and its kind.
+- For windows, what an error says is wrong, which window it names for a bad count or tag, and that
+  entities and a token's votes are listed once each and in order. tests/window_*.tests cut drawn lists
+  into windows and compare every answer with a plain search, and test/large_windows.stet runs a book.
+- That `align`, `align_windows` and `flipped` never panic, and that every call ends.
