@@ -145,7 +145,8 @@ window that doesn't exist. The wrong number of lists fails with WrongWindowCount
 
 Moving labels or tags takes time about in proportion to the document and the windows together, and to
 the conflicts that are returned, since each window gets its own copy of those. For 200,000 words in
-1,500 windows, aligning takes 0.15 s if the texts are the same, and each move less than 0.1 s.
+1,500 windows, aligning takes 0.15 s if the texts are the same, and labels or tags go there and back
+in about 0.1 s.
 
 ## Rules
 | Field | Default | What's ignored in both lists |
