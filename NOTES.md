@@ -23,6 +23,9 @@ None.
 11. A span is exact in a window only if that window's passage has all of its text.
 12. A token outside a passage never gets or gives a label, whatever it spells.
 13. No window's label is overruled by a different one without my being told.
+14. If I label only first pieces, a word's label goes to at most one token of the target, or of the
+    joined list.
+15. A token that then gets a label gets the same one as it does when every piece is labelled.
 
 ## Other rules
 - A group has no holes. A token between two pieces of one word joins their group, even if it's
@@ -61,12 +64,18 @@ None.
 - A token with no text that's between two bytes of one character goes with the later byte.
 - A byte-level token with any character that stands for no byte is all read as text.
 - A byte that's no part of a character matches only the same stray byte.
+- A later piece shares text with a source token that an earlier target token also shares text with.
+  If only first pieces are labelled, it's continued, even if it would have been altered or a conflict.
+- That holds even if it also starts another word. A word that has only later pieces is listed as
+  lost, by rule 6, whatever its label is. So from `ab cd` to `a bc d`, the label of `cd` is lost.
 - An I- tag with nothing to continue begins an entity. If two entities are widened into one token,
   the first keeps it, and the whole of the second is left out and reported.
 
 ## Other rules for windows
 - A document is aligned once, with the joined list: the passages, with each overlap taken once. All
   that goes to or from a window moves through that list, by the rules above.
+- A piece is first or later in the joined list, so a passage may start with a continued token, and a
+  first piece in an overlap is labelled in each window that has it.
 - An overlap is with the passage just before, so after an empty passage it has to be 0.
 - A span that a passage has only a part of is clipped, whatever I chose, and even if it was also
   altered, widened or narrowed. The part may be just tokens that are ignored.
