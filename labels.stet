@@ -2,6 +2,10 @@
 
 part of tokalign
 
+// Which target tokens get labels. A later piece shares text with a source token that an earlier
+// target token also shares text with, and `first_pieces` leaves those out.
+pub type Pieces = all_pieces | first_pieces
+
 // What one target token got from the source tokens that it shares text with.
 pub type MovedLabel<L> =
   // They all have this label.
@@ -13,14 +17,16 @@ pub type MovedLabel<L> =
   | conflict(List<L>)
   // There are none.
   | unmatched
+  // It's a later piece, and only first pieces were asked for.
+  | continued
 
 // The token's label, if there's just one that it could have.
 pub fn MovedLabel.label<L: Copy>(self) -> L? {
-  claim (result is none) == (self is :conflict(_) | :unmatched)
+  claim (result is none) == (self is :conflict(_) | :unmatched | :continued)
 
   match self {
     :exact(label) | :altered(label) => label
-    :conflict(_) | :unmatched => none
+    :conflict(_) | :unmatched | :continued => none
   }
 }
 
@@ -31,14 +37,14 @@ pub data MovedLabels<L> {
   lost: List<Size>,
 }
 
-// The target tokens whose labels aren't exact.
+// The target tokens whose labels aren't exact, apart from those that are continued.
 pub fn MovedLabels.misfits(self) -> List<Size> {
-  claim every token, label in @labels { result.has(token) == (label is not :exact(_)) }
+  claim every token, label in @labels { result.has(token) == (label is not :exact(_) | :continued) }
   claim are_distinct_tokens(result, @labels.size)
 
   var tokens = List<Size>()
   for token, label in @labels {
-    if label is not :exact(_) { tokens.push(token) }
+    if label is not :exact(_) | :continued { tokens.push(token) }
   }
 
   tokens
@@ -53,14 +59,16 @@ WrongCount is Shown {
   }
 }
 
-// A token that the target cuts in pieces gives its label to each of them.
-pub fn Alignment.move_labels<L: Copy + Equal>(self, labels: [L]) -> MovedLabels<L>
-    fails WrongCount {
+// A token that the target cuts in pieces gives its label to each of them, or just to the first.
+pub fn Alignment.move_labels<L: Copy + Equal>(
+  self,
+  labels: [L],
+  pieces: Pieces = :all_pieces,
+) -> MovedLabels<L> fails WrongCount {
   claim never panics
   claim succeeds == (labels.size == @source_size())
-  claim if succeeds {
-    result.labels.size == @target_size() and result.lost == @unmatched_source
-  }
+  claim if succeeds { result.labels.size == @target_size() }
+  claim if succeeds and pieces == :all_pieces { result.lost == @unmatched_source }
 
   claim if succeeds {
     every token, moved in result.labels { is_faithful(moved, token, @pairing.links.all, labels) }
@@ -75,8 +83,31 @@ pub fn Alignment.move_labels<L: Copy + Equal>(self, labels: [L]) -> MovedLabels<
   }
 
   var moved = List<MovedLabel<L>>()
-  for token in 0..@target_size() { moved.push(@label_for(token, labels)) }
-  MovedLabels { labels: moved, lost: @unmatched_source }
+  for token in 0..@target_size() {
+    is_continued = pieces == :first_pieces and @is_later_piece(token)
+    moved.push(if is_continued { :continued } else { @label_for(token, labels) })
+  }
+
+  lost = if pieces == :first_pieces { @without_first_piece() } else { copy @unmatched_source }
+  MovedLabels { labels: moved, lost }
+}
+
+fn Alignment.is_later_piece(self, token: Size) -> Bool {
+  sources = @pairing.links.sources_of(token) else return false
+  @pairing.links.targets_of(sources) is some(targets) and targets.start < token
+}
+
+// The source tokens that are unmatched, or that begin inside a later piece of another, as "cd" does
+// from "ab cd" to "a bc d".
+fn Alignment.without_first_piece(self) -> List<Size> {
+  var sources = List<Size>()
+  for source in 0..@source_size() {
+    targets = @pairing.links.targets_of(single(source))
+    if targets is some(own) and not @is_later_piece(own.start) { continue }
+    sources.push(source)
+  }
+
+  sources
 }
 
 fn Alignment.label_for<L: Copy + Equal>(self, token: Size, labels: [L]) -> MovedLabel<L> {
@@ -106,6 +137,15 @@ spec fn is_faithful<L: Copy + Equal>(
         any source, own in labels { are_linked(links, source, token) and own == label }
       }
     :unmatched => not links.any(link => link.target.has(token))
+    :continued => follows_a_piece(links, token)
+  }
+}
+
+// The token shares text with a source token that an earlier target token also shares text with.
+spec fn follows_a_piece(links: [Link], token: Int) -> Bool {
+  any source: Int {
+    are_linked(links, source, token)
+      and any earlier in 0..token { are_linked(links, source, earlier) }
   }
 }
 
@@ -115,7 +155,7 @@ spec fn tells_if_altered<L: Copy + Equal>(
   token: Int,
   paired: Pairing,
 ) -> Bool {
-  moved is :conflict(_) | :unmatched
+  moved is :conflict(_) | :unmatched | :continued
     or (moved is :altered(_))
       == (is_altered(token, paired.target, paired.runs, :target)
         or any source in 0..paired.links.source_size {

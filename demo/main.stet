@@ -38,7 +38,7 @@ fn main() {
       :exact(name) => name
       :altered(name) => "{name}, though the spelling differs"
       :conflict(names) => names.join(" or ")
-      :unmatched => continue
+      :unmatched | :continued => continue
     }
 
     Console.print("  {pieces[at]}: {outcome}")

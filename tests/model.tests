@@ -2,7 +2,7 @@
 // worked out from where the bytes went.
 
 import random
-import tokalign { Group, MovedLabel, MovedSpan, OnCut, Rules, Span, align }
+import tokalign { Group, MovedLabel, MovedLabels, MovedSpan, OnCut, Rules, Span, align }
 import ./helpers { every_span, span }
 import ./tokenizers { Byte, Tokenized, Tokenizer, draft, plain_form, spelled }
 
@@ -80,6 +80,19 @@ fn expected_label(sharing: [(Int, Int)], token: Int) -> MovedLabel<Int> {
   }
 }
 
+fn expected_first_pieces(sharing: [(Int, Int)], sources: Size, targets: Size) -> MovedLabels<Int> {
+  labels = List.filled_by(targets, token => {
+    is_later = sharing.any(((source, earlier)) => earlier < token and sharing.has((source, token)))
+    if is_later { MovedLabel<Int>.continued } else { expected_label(sharing, token) }
+  })
+
+  lost = List<Size>.filled_by(sources, source => source).filter(source => {
+    sharing.all(pair => pair.0 != source or labels[pair.1] == :continued)
+  })
+
+  MovedLabels { labels, lost }
+}
+
 fn expected_span(sharing: [(Int, Int)], from: Span, on_cut: OnCut) -> MovedSpan {
   reached = sharing.filter(pair => from.has(pair.0)).map(pair => pair.1)
   uncut = reached.filter(token => sharing.all(pair => pair.1 != token or from.has(pair.0)))
@@ -98,8 +111,11 @@ fn expect_model(source: Tokenized, target: Tokenized, rules: Rules) {
   expect alignment.groups == expected_groups(pairs(source, target, share_a_letter))
 
   sharing = pairs(source, target, share_text)
-  expect alignment.move_labels(List.filled_by(source.tokens.size, token => token)).labels
+  labels = List.filled_by(source.tokens.size, token => token)
+  expect alignment.move_labels(labels).labels
     == List.filled_by(target.tokens.size, token => expected_label(sharing, token))
+  expect alignment.move_labels(labels, :first_pieces)
+    == expected_first_pieces(sharing, source.tokens.size, target.tokens.size)
   for from in every_span(source.tokens.size) {
     for on_cut in OnCut.all {
       expect alignment.move_span(from, on_cut) == expected_span(sharing, from, on_cut)
