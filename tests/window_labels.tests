@@ -1,8 +1,9 @@
 import random
 import tokalign {
-  BadWindow, Disagreement, MovedLabel, Vote, WrongCount, WrongWindowCount, align, align_windows,
+  BadWindow, Disagreement, MovedLabel, Pieces, Vote, Window, WrongCount, WrongWindowCount, align,
+  align_windows,
 }
-import ./helpers { tokens }
+import ./helpers { bert, span, tokens }
 import ./window_helpers { aligned_bytes, aligned_trip, all_passage, drawn_windows, trip }
 
 fn exact(labels: [Int]) -> List<MovedLabel<Int>> { labels.map(label => MovedLabel.exact(label)) }
@@ -38,12 +39,47 @@ test "there has to be a label for each of the document's tokens" {
   expect aligned_trip().labels_to_windows([1]) fails WrongCount { labels: 1, tokens: 7 }
 }
 
+fn framed(passage: Str, overlap: Int = 0) -> Window {
+  all = tokens("[CLS] {passage} [SEP]")
+  Window { tokens: all, passage: span(1, all.size - 1), overlap }
+}
+
+test "a piece is first or later in the joined list, and not in its window" {
+  windows = [framed("an ##na left wash"), framed("wash ##ing", 1), framed("##ton today")]
+  alignment = align_windows(tokens("Anna left Washington today"), windows, bert())
+  moved = alignment.labels_to_windows([1, 2, 3, 4], :first_pieces)
+  expect moved.windows == [
+    [:unmatched, :exact(1), :continued, :exact(2), :exact(3), :unmatched],
+    [:unmatched, :exact(3), :continued, :unmatched],
+    [:unmatched, :continued, :exact(4), :unmatched],
+  ]
+  expect moved.lost == []
+}
+
+test "with no windows, there are no first pieces" {
+  alignment = align_windows(tokens("Anna left Washington today"), [], bert())
+  moved = alignment.labels_to_windows([1, 2, 3, 4], :first_pieces)
+  expect moved.windows == [] and moved.lost == [0, 1, 2, 3]
+}
+
+test "a word that has only later pieces is lost, even if a passage starts with one" {
+  alignment = align_windows(tokens("ab cd"), [all_passage("a bc"), all_passage("d")])
+  moved = alignment.labels_to_windows([1, 2], :first_pieces)
+  expect moved.windows == [[:exact(1), :continued], [:continued]] and moved.lost == [1]
+}
+
+test "first pieces need a label for each of the document's tokens too" {
+  labels = List.filled(each(6, 8), 1)
+  expect aligned_trip().labels_to_windows(labels, :first_pieces) fails WrongCount { tokens: 7, .. }
+}
+
 test "each token of a passage gets what it gets in the joined list" (seed: u64) {
   var rng = random.new(seed)
   drawn = drawn_windows(edit rng)
   labels = drawn.document.tokens.map(_ => rng.below(3))
-  whole = align(drawn.document.tokens, drawn.joined.tokens, drawn.rules).move_labels(labels)
-  moved = drawn.aligned().labels_to_windows(labels)
+  pieces = each(Pieces.all)
+  whole = align(drawn.document.tokens, drawn.joined.tokens, drawn.rules).move_labels(labels, pieces)
+  moved = drawn.aligned().labels_to_windows(labels, pieces)
   expect moved.lost == whole.lost
   expect moved.windows == drawn.origins.map(origins => origins.map(origin => {
     if origin is some(token) { copy whole.labels[token] } else { MovedLabel<Int>.unmatched }

@@ -9,21 +9,28 @@ pub data LabelsInWindows<L> {
   lost: List<Size>,
 }
 
-pub fn WindowAlignment.labels_to_windows<L: Copy + Equal>(self, labels: [L]) -> LabelsInWindows<L>
-    fails WrongCount {
+// A piece is first or later in the joined list, so a passage may start with one that's continued.
+pub fn WindowAlignment.labels_to_windows<L: Copy + Equal>(
+  self,
+  labels: [L],
+  pieces: Pieces = :all_pieces,
+) -> LabelsInWindows<L> fails WrongCount {
   claim never panics
   claim succeeds == (labels.size == @joined.source_size())
   claim if succeeds {
-    result.windows.size == @passages.size and result.lost == @joined.unmatched_source
+    result.windows.size == @passages.size
+      and result.lost == @joined.move_labels(labels, pieces).lost
   }
+
+  claim if succeeds and pieces == :all_pieces { result.lost == @joined.unmatched_source }
 
   claim if succeeds {
     every window, passage in @passages {
-      are_in_window(result.windows[window], @joined.move_labels(labels).labels, passage)
+      are_in_window(result.windows[window], @joined.move_labels(labels, pieces).labels, passage)
     }
   }
 
-  moved = @joined.move_labels(labels)
+  moved = @joined.move_labels(labels, pieces)
   LabelsInWindows {
     windows: @passages.map(passage => window_labels(moved.labels, passage)),
     lost: moved.lost,
