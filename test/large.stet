@@ -71,6 +71,20 @@ fn check_unknowns(words: Size, lost: Size) {
   if moved.lost.size != lost { fail Mismatch { name: "unknown tokens" } }
 }
 
+// Of a book's labels, `kept` have to reach a first piece. The rest are lost.
+fn check_first_pieces(name: Str, source: [Text], target: [Text], kept: Size) {
+  alignment = align(source, target, Rules { target: Markup.word_piece() })
+  labels = List.filled_by(source.size, token => token)
+  start = Clock.monotonic()
+  moved = alignment.move_labels(labels, :first_pieces)
+  Console.print("{name}: first pieces labelled in {(Clock.monotonic() - start).ms()} ms")
+  if moved.labels.filter_map(got => got.label()) != labels[..kept]
+      or moved.misfits() != []
+      or moved.lost.map(token => Int(token)) != labels[kept..] {
+    fail Mismatch { name: "{name}: first pieces" }
+  }
+}
+
 fn main() {
   words = book(1)
   check("the same text", words, pieces(words), 0, word_count)
@@ -106,6 +120,13 @@ fn main() {
   if align(words, [words.join(" ")]).move_tags(tags, :widen).misfits.size != word_count {
     fail Mismatch { name: "tags" }
   }
+
+  check_first_pieces("the same text", words, pieces(words), kept: word_count)
+  check_first_pieces("one token against its words", [words.join(" ")], words, kept: 1)
+
+  // Each word starts in a later piece of the one before.
+  (pairs, astride) = (List<Text>.filled(word_count, "ab"), List<Text>.filled(word_count - 1, "ba"))
+  check_first_pieces("every token astride two words", pairs, ["a"] + astride + ["b"], kept: 1)
 
   check_bytes()
   check_unknowns(words: 64, lost: 0)

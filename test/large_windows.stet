@@ -1,7 +1,7 @@
 // Moves a book's labels, tags and spans to its windows and back. Looking at the whole book, or at
 // every entity, for each window would take many minutes on these.
 
-import tokalign { Markup, Rules, Span, Window, align_windows }
+import tokalign { Markup, MovedLabel, Rules, Span, Window, WindowAlignment, align_windows }
 
 const word_count = 200_000
 
@@ -58,6 +58,23 @@ fn check(name: Str, document: [Text], windows: [Window]) {
 
   (aligning, moving) = ((aligned - start).ms(), (Clock.monotonic() - aligned).ms())
   Console.print("{name}: {windows.size} windows aligned in {aligning} ms, moved in {moving} ms")
+  check_first_pieces(name, alignment, labels)
+}
+
+// Only the pieces that start a word are labelled, in each window that has them.
+fn check_first_pieces(name: Str, alignment: WindowAlignment, labels: [Int]) {
+  start = Clock.monotonic()
+  moved = alignment.labels_to_windows(labels, :first_pieces)
+  Console.print("{name}: first pieces labelled in {(Clock.monotonic() - start).ms()} ms")
+
+  var expected = List<MovedLabel<Int>>.filled(alignment.joined_tokens.size, :continued)
+  for word, group in alignment.joined.groups { expected[group.target.start] = :exact(labels[word]) }
+  for at, passage in alignment.passages {
+    own = moved.windows[at][passage.in_window.start..passage.in_window.end]
+    if own != expected[passage.in_joined.start..passage.in_joined.end] or moved.lost != [] {
+      fail Mismatch { name: "{name}: first pieces" }
+    }
+  }
 }
 
 fn main() {
