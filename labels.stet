@@ -78,6 +78,30 @@ pub fn Alignment.move_labels<L: Copy + Equal>(
     every token, moved in result.labels { tells_if_altered(moved, token, @pairing) }
   }
 
+  // Later pieces are continued if that was asked for, and the choice changes no other token.
+  claim if succeeds {
+    every token, moved in result.labels {
+      (moved is :continued)
+          == (pieces == :first_pieces and follows_a_piece(@pairing.links.all, token))
+        and (moved is :continued or identical(moved, @label_for(token, labels)))
+    }
+  }
+
+  // With first pieces, each label goes to exactly one token, or else is listed as lost.
+  claim if succeeds and pieces == :first_pieces {
+    are_distinct_tokens(result.lost, @source_size()) and every source in 0..@source_size() {
+      result.lost.has(source) == not any token in 0..@target_size() {
+        gets_label(token, source, result.labels, @pairing.links.all)
+      }
+    }
+  }
+
+  claim if succeeds and pieces == :first_pieces {
+    every source in 0..@source_size() {
+      goes_to_one_at_most(source, result.labels, @pairing.links.all)
+    }
+  }
+
   if labels.size != @source_size() {
     fail WrongCount { labels: labels.size, tokens: @source_size() }
   }
@@ -92,14 +116,39 @@ pub fn Alignment.move_labels<L: Copy + Equal>(
   MovedLabels { labels: moved, lost }
 }
 
+// A token that isn't continued gets just what it gets when every piece is labelled.
+pub proof fn first_pieces_keep_their_labels(alignment: Alignment, labels: [Int], token: Size) {
+  require labels.size == alignment.source_size(), token < alignment.target_size()
+  claim alignment.move_labels(labels, :first_pieces).labels[token] is :continued
+    or alignment.move_labels(labels, :first_pieces).labels[token]
+      == alignment.move_labels(labels).labels[token]
+}
+
 fn Alignment.is_later_piece(self, token: Size) -> Bool {
+  claim result == follows_a_piece(@pairing.links.all, token)
+
   sources = @pairing.links.sources_of(token) else return false
-  @pairing.links.targets_of(sources) is some(targets) and targets.start < token
+  targets = @pairing.links.targets_of(sources) else return false
+  prove any source in sources.start..sources.end {
+    are_linked(@pairing.links.all, source, targets.start)
+  } by {
+    prove every link in @pairing.links.all {
+      not overlaps(link.source, sources)
+        or are_linked(@pairing.links.all, max(link.source.start, sources.start), link.target.start)
+    }
+  }
+
+  targets.start < token
 }
 
 // The source tokens that are unmatched, or that begin inside a later piece of another, as "cd" does
 // from "ab cd" to "a bc d".
 fn Alignment.without_first_piece(self) -> List<Size> {
+  claim are_distinct_tokens(result, @source_size())
+  claim every source in 0..@source_size() {
+    result.has(source) == not has_first_piece(@pairing.links, source)
+  }
+
   var sources = List<Size>()
   for source in 0..@source_size() {
     targets = @pairing.links.targets_of(single(source))
@@ -112,6 +161,7 @@ fn Alignment.without_first_piece(self) -> List<Size> {
 
 fn Alignment.label_for<L: Copy + Equal>(self, token: Size, labels: [L]) -> MovedLabel<L> {
   require token < @target_size(), labels.size == @source_size()
+  claim result is not :continued
   claim is_faithful(result, token, @pairing.links.all, labels)
   claim tells_if_altered(result, token, @pairing)
 
@@ -146,6 +196,26 @@ spec fn follows_a_piece(links: [Link], token: Int) -> Bool {
   any source: Int {
     are_linked(links, source, token)
       and any earlier in 0..token { are_linked(links, source, earlier) }
+  }
+}
+
+spec fn has_first_piece(links: Links, source: Int) -> Bool {
+  any token in 0..links.target_size {
+    are_linked(links.all, source, token) and not follows_a_piece(links.all, token)
+  }
+}
+
+// The source token's label is this token's, or is part of its conflict.
+spec fn gets_label<L>(token: Int, source: Int, moved: [MovedLabel<L>], links: [Link]) -> Bool {
+  are_linked(links, source, token)
+    and moved.get(token) is some(:exact(_) | :altered(_) | :conflict(_))
+}
+
+spec fn goes_to_one_at_most<L>(source: Int, moved: [MovedLabel<L>], links: [Link]) -> Bool {
+  every token in 0..moved.size {
+    every earlier in 0..token {
+      not (gets_label(earlier, source, moved, links) and gets_label(token, source, moved, links))
+    }
   }
 }
 
