@@ -48,7 +48,7 @@ demo/main.stet is a whole program. Build it with `stet build demo/main.stet -o t
 | `is_same_text()` | Whether the lists differ only in what the rules ignore. |
 | `flipped()` | The same alignment, from the target to the source. |
 | `move_span(span, on_cut)` | Moves a span. If an edge falls inside a target token, `:widen` takes that token in, `:narrow` leaves it out, and `:refuse` gives up. |
-| `move_labels(labels)` | Gives each target token the label of the source tokens that it overlaps. A label is anything that can be copied and compared. |
+| `move_labels(labels, pieces)` | Gives each target token the label of the source tokens that it overlaps. `pieces` is `:all_pieces` unless you say `:first_pieces`. A label is anything that can be copied and compared. |
 | `move_tags(tags, on_cut)` | Moves BIO tags as whole entities, and lists those that didn't move exactly. |
 
 The last three fail if the span is outside the source, the number of labels is wrong, or a tag isn't
@@ -56,12 +56,40 @@ The last three fail if the span is outside the source, the number of labels is w
 
 | Result | For | Meaning |
 |-|-|-|
-| `:exact` | both | It fits cleanly. Every other result is inexact. |
+| `:exact` | both | It fits cleanly. Every other result is inexact, apart from `:continued`. |
 | `:altered` | both | It moved, but the text is spelled differently, or is partly missing or unknown. |
 | `:widened`, `:narrowed`, `:refused` | spans | An edge fell inside a token. |
 | `:vanished` | spans | Narrowing left nothing. |
 | `:conflict` | labels | The token overlaps several labels, which are all given for you to choose from. |
 | `:unmatched` | both | The other list has nothing for it. |
+| `:continued` | labels | It's a later piece, and you asked for `:first_pieces`. It has no label, and isn't a misfit. |
+
+## First pieces
+To train a tagger, label only the first piece of each word, and have the loss skip the rest.
+
+```stet
+import you/tokalign { Markup, Rules, align }
+
+test "a sentence's labels become training labels" {
+  words: List<Text> = ["Anna", "likes", "Washington"]
+  pieces: List<Text> = ["[CLS]", "an", "##na", "likes", "wash", "##ing", "##ton", "[SEP]"]
+  alignment = align(words, pieces, Rules { target: Markup.word_piece() })
+  moved = alignment.move_labels([1, 2, 3], :first_pieces)
+
+  training = moved.labels.map(got => got.label() else -100)
+  expect training == [-100, 1, -100, 2, 3, -100, -100, -100]
+
+  expect moved.labels[0] == :unmatched and moved.labels[2] == :continued
+  expect moved.misfits() == [0, 7] and moved.lost == []
+}
+```
+
+A target token is a *later piece* if it shares text with a source token that an earlier target token
+also shares text with. It's `:continued`, and every other token gets what it gets with `:all_pieces`.
+A conflict has no `label()` either, so it also becomes -100 here, but it's among the `misfits()`.
+
+Check `lost` too. Beside the unmatched words, it lists any word that has only later pieces. From
+`ab cd` to `a bc d`, both `bc` and `d` are continued, so the label of `cd` is lost.
 
 ## Windows
 A model reads a long document in overlapping windows, often each behind a question. Align the
@@ -126,7 +154,7 @@ written identically in both. Otherwise it returns a WindowAlignment, which has:
 | `joined_tokens`, `joined` | The joined list, and the document's Alignment with it. |
 | `passages` | Where each passage is, `in_window` and `in_joined`. |
 | `span_to_window(window, span, on_cut)` | Moves a span to the joined list, and keeps that result if it has no span or the passage has all of it. Otherwise it's `:clipped` to the passage's part, or is `:outside`. |
-| `labels_to_windows(labels)` | Gives each passage's tokens what they get in the joined list. Other tokens are unmatched. |
+| `labels_to_windows(labels, pieces)` | Gives each passage's tokens what they get in the joined list. Other tokens are unmatched. With `:first_pieces`, a passage that starts in the middle of a word starts with a continued token, and a first piece in an overlap is labelled in each window that has it. |
 | `tags_to_windows(tags, on_cut)` | Gives each window the joined list's entities, and lists those that it `clipped`. These begin with `B-`, or are left out if you chose `:refuse`. It also lists the joined list's `misfits`, and its entities that are `never_whole` in a window. |
 | `span_from_window(window, span, on_cut)` | Moves a span as it would from the joined list. If it isn't all in the passage, it's `:outside`. |
 | `labels_from_windows(labels)`, `tags_from_windows(tags, on_cut)` | Take a list for each window, with one for each of its tokens, and only read those in the passages. They return how those `moved` from the joined list, and the `disagreements`. |
@@ -229,15 +257,20 @@ to be paired with a token of its match. That no pair is missing or extra is othe
 - An exact, altered or widened span has every target token that shares text with yours. An exact,
   altered or narrowed one has none that shares text with the rest of the source, and narrowing drops
   only those that do.
-- A target token gets every label of the source tokens that it shares text with, and no other, and
-  has a conflict exactly when they differ. The lost labels are those of the unmatched source tokens.
+- A target token that isn't continued gets every label of the source tokens that it shares text with,
+  and no other, and has a conflict exactly when they differ. With `:all_pieces`, none is continued,
+  and the lost labels are those of the unmatched source tokens.
+- With `:first_pieces`, a token is continued exactly when it's a later piece, and any other gets just
+  what it gets with `:all_pieces`. Each source token's label goes to exactly one target token, alone
+  or in a conflict, or else to none and is listed as lost.
 
 These hold for any windows, and say how they follow from the joined list's alignment:
 - `align_windows` fails exactly when a passage or an overlap is bad, and names the first such window.
   Otherwise the document is aligned with the passages, each overlap taken once, and nothing else.
 - A span keeps its result, is clipped or is outside just as the table says, in both directions. One
   that's exact in a window is all in the passage, and has there the same letters as yours.
-- A passage's token gets the label that it gets in the joined list, and any other is unmatched.
+- A passage's token gets the label that it gets in the joined list, or is continued if it is there,
+  and any other is unmatched. The lost labels are the joined list's.
 - A window's tags are its part of each entity that's tagged in the joined list, unless that's clipped
   and refused, and otherwise are `O`. The entities that are listed as clipped, as misfits or as never
   whole are just those that are.
