@@ -230,9 +230,15 @@ same, 0.5 s if one word in 50 is respelled, and 4 s if they're unrelated, in abo
 
 ## What's proved
 The proofs start from each list's *letters*, which are the characters that remain once the rules
-have been applied. Reading those from the tokens is only tested. These hold for any tokens and rules,
-at any length:
+have been applied. The proofs have three limits:
+- Reading the letters from the tokens is only tested.
+- A span or a label is only proved to go to the right place if both lists have the same letters. One
+  respelling, unknown token or missing passage is enough to make them differ. Then even an exact
+  result may have been matched with equal letters elsewhere in the text, and words that both lists
+  have may be left unmatched.
+- What's said of labels is proved for labels that are Ints.
 
+These hold for any tokens and rules, at any length:
 - Every token is in exactly one group or is listed once as unmatched. No group is empty on either
   side, and groups never cross.
 - All the tokens that have a matched letter, or a byte of it, are in one group.
@@ -243,14 +249,15 @@ at any length:
   as being in it.
 - A span that moves without cutting a token, or a label that moves without a conflict, is `:altered`
   exactly when one of its tokens in either list has a letter that's unmatched or unknown.
-- An entity that doesn't move exactly is in `misfits`, and no other is. One is left out of the tags
-  only if it has no span or an earlier one took its first token, and never if it's exact. The rest
-  are written in full, and every other tag is `O`. Each source tag but `O` is in some entity.
+- Each source tag but `O` is in some entity. An entity is in `misfits` exactly when its move is inexact.
+- An entity is left out of the tags only if it moved to no tokens, or an earlier one took its first
+  token. An exact one is never left out. The rest are tagged in full, and every other tag is `O`.
 - A tag is refused exactly when it isn't `O`, `B-KIND` or `I-KIND`.
 - Moving a span, labels or tags never panics, with windows or without.
 
-These hold given which tokens were found to share text. Each token of a matched letter is proved
-to be paired with a token of its match. That no pair is missing or extra is otherwise only tested.
+The next rules start from the pairs of tokens that `align` found to share text. A token with a matched
+letter is proved to be paired with a token that has its match. Beyond that, finding the pairs is only
+tested.
 - No group can be trimmed or split without parting two tokens that share text or a character.
 - A span is widened, narrowed or refused exactly when a target token has text from both inside and
   outside it, and as you chose. It's then never called exact.
@@ -272,14 +279,14 @@ These hold for any windows, and say how they follow from the joined list's align
 - A passage's token gets the label that it gets in the joined list, or is continued if it is there,
   and any other is unmatched. The lost labels are the joined list's.
 - A window's tags are its part of each entity that's tagged in the joined list, unless that's clipped
-  and refused, and otherwise are `O`. The entities that are listed as clipped, as misfits or as never
-  whole are just those that are.
-- Going back, each token's label or tag is from the passage where it's farthest from the nearer end,
-  or the earliest of those, and never from outside a passage. A token is reported exactly when its
-  windows disagree, with its position and label in each.
+  and refused, and otherwise are `O`.
+- Of those entities, `clipped` lists just the ones that the passage has only a part of, and
+  `never_whole` just the ones that no passage has all of. The `misfits` are the joined list's. An
+  entity that isn't tagged there, such as one past the last window, is listed only as a misfit.
+- Going back, each token of the joined list takes its label or tag from the passage where it's
+  farthest from the nearer end, or the earliest if they tie, and never from outside a passage. It's
+  reported exactly when its windows disagree, with its position and label in each.
 - Each move fails exactly when a window doesn't exist, or a span, a count or a tag that it reads is bad.
-
-What's said of labels is proved for labels that are Ints.
 
 ## What's checked on every call
 Where the lists' letters differ, the search for matches isn't proved. `align` checks that the matches
@@ -296,6 +303,8 @@ are equal letters and are in order, and panics if they aren't. The proofs above 
   tokenizers.
 - What an unknown token stands for. tests/hidden.tests compares that with the words that it hid.
 - Reading BIO tags: where an entity ends, and its kind.
+- That `span()` and `label()` return the very span or label that a result holds. The proofs about
+  tags and about a window's spans rely on `span()` for where a span went.
 - For windows, what an error says is wrong, which window it names for a bad count or tag, and that
   entities and a token's votes are listed once each and in order. tests/window_*.tests cut drawn lists
   into windows and compare every answer with a plain search, and test/large_windows.stet runs a book.
