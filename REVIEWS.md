@@ -81,3 +81,87 @@ README.md or NOTES.md allows each of these. I tried them, and they could hurt a 
 - Eighteen large inputs of up to a million tokens, such as all ties, repeats, shuffles, padding and
   200,000 marks on one letter. None took over 1 s to align. The tags of 200,000 words went to 1,070
   windows and came back unchanged, and each window's first pieces were the joined list's.
+
+## 2027-01-07, at 6d5ddce
+This review looked where the one above didn't: at dropped words, long tokens, offsets in characters,
+Korean, and going back from windows. I found three more bugs. None needs an unknown token, and each
+needs lists whose letters differ. The code hasn't changed, so the three above are still open.
+
+Tokens, labels and rules are as above, but neither list has markup unless it has `[UNK]` or `[MASK]`.
+The GPL is version 3, cut into words and single punctuation marks.
+
+### Bugs, worst first
+**1. An excerpt that lacks one word has its start matched with another passage, and called exact.**
+- Input: the source is these 78 tokens of the GPL. The target is the last 44, from `solely` on,
+  without token 38, the `of` after `consequence`.
+  ```
+  Convey the object code using peer - to - peer transmission , provided you inform other peers where
+  the object code and Corresponding Source of the work are being offered to the general public
+  solely as a consequence of using peer - to - peer transmission to receive a copy likewise does not
+  require acceptance . However , nothing other than this License grants you permission to propagate or
+  modify any covered work . These actions infringe copyright
+  ```
+- Right: the exact labels 34 to 37 and 39 to 77. That matches every letter of the target, so it's no
+  tie, and README.md says that an excerpt finds its place. The program gives those labels, up to 73,
+  if the target's last four tokens are left out.
+- Seen: `solely as a` is unmatched, `consequence` is a conflict of 0 and 1 (`Convey the`), and
+  `using peer - to - peer` gets the exact labels 4 to 9. The rest is right. With the whole GPL as the
+  source, and 29 tokens from `solely` on as the target, `solely as a` gets exact labels from over 2,300
+  tokens too early, and `consequence` is a conflict of 682 labels.
+- How often: with one token dropped, this was the only one of 7,004 excerpts of six licenses to get a
+  conflict. It's commoner with more. If the target is the whole GPL without its punctuation and 22
+  stop words, 25 of its words are unmatched, though the source has them all in order. It resembles the
+  earlier review's bug 2, so try both inputs on any cure.
+
+**2. A token that's cut out is grouped with the next one, if the two have a long start in common.**
+- Input: P is `https://github.com/huggingface/transformers/blob/main/`. The source is five tokens: P
+  followed by each of `README.md`, `LICENSE.md`, `SECURITY.md`, `ISSUES.md` and `CONTRIBUTING.md`. The
+  target is the same list without token 2, the link to SECURITY.md.
+- Right: the exact labels 0 1 3 4, with 2 lost. Each target token is identical to one source token,
+  and README.md says that a text with one passage cut out is matched in full, with a preference for
+  whole tokens. It's right if the first or the last link is left out of both lists.
+- Seen: the link to ISSUES.md is a conflict of 2 and 3, and `lost` is empty. Its span is refused with
+  `:refuse`. With `:widen`, the tags `O O B-X B-Y O` become `O O B-X O`, so it gets the missing link's
+  entity, and its own is left out. If the target is also cut at its punctuation, `:first_pieces` gives
+  that link's `https` an altered 2, and a `/` in its middle an altered 3.
+- How often: in all 200 of 200 logs that lacked one line. Each had 50 lines, a token to a line, and
+  each line was `2027-01-07 INFO org.apache.hadoop.hdfs.server.datanode.DataNode: Receiving block `
+  and a drawn number.
+
+**3. Two Korean words are grouped for one character in their middles.** This one is minor.
+- Input: the source is `대학생` (student), and the target is `과학자` (scientist).
+- Right: both are unmatched. NOTES.md says that a lone character that two words share in their middles
+  isn't enough to group them, and `大学生` and `科学家` do stay unmatched.
+- Seen: they're a group, and the target gets an altered 0, which README.md's -100 example would train
+  on. So does `강아지` (puppy) from `고양이` (cat), though they have no syllable in common.
+
+### For the owner to decide
+- Should nearness count? From `the cat sat . Later on the big dog barked at us` to
+  `the dog barked at us`, `the` gets `:exact(0)` and not 6. NOTES.md allows that as a tie, but it's
+  common: of 926 excerpts of the GPL that lacked their second token, 741 took their first one's exact
+  label from over 60 tokens too early. Likewise from `I like the colour of it , and her color too` to
+  `i like the color`, `color` gets `:exact(9)`, and not an altered 3.
+- With each character a token, as README.md advises for offsets, the source's spaces don't show where
+  its words are. From the characters of `Then he left` to `[MASK] he [MASK]`, the `he` inside `Then`
+  moves exactly, and the real one is unmatched. With 15% of words masked, a word landed inside another
+  in 11 of 1,000 passages of 30 tokens.
+- An unknown token beside a respelled word can lose its label, even if the counts agree. From
+  `the centre ♥ now` to `the center [UNK] now`, it's unmatched, but with `grey` and `gray` it isn't. A
+  test expects the like, and neither README.md nor NOTES.md says so.
+- With `:refuse`, tags that go to the windows and straight back can lose a part of an entity that one
+  window had whole. `New York City`, in `at new york city` and `york city now`, comes back as
+  `New York`. There are disagreements, but no misfit, and it isn't in `never_whole`.
+- By default `10²` is the same text as `102`. A token that's only `´`, `¯` or `˜` is ignored, so its
+  label is lost even between identical lists.
+- A long `ignored_chars` is slow. With 1,000 emoji in it, 200,000 identical words take 7 s to align.
+
+### What I tried that was right
+- Eight licenses with each sentence as a token, against their words with one sentence missing, for all
+  1,151 sentences. Six licenses without their punctuation, and 900 draws with one to three passages cut
+  out, left no word inexact. In 1,500 swaps of two passages, one that was clearly longer was kept.
+- 3,000 long pairs in mixed scripts, cut at characters and at bytes, under drawn rules. Most had
+  passages dropped, repeated or made unknown. Nothing panicked, and two cuts of one text were always
+  the same text.
+- Sixteen large inputs of up to a million tokens, such as near misses in periodic text, DNA, 2 to 40
+  copies of one text, and a book as one token. None took over 2.2 s to align.
+- README.md's examples pass in a new project that adds the package with `stet add`.
