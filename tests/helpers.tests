@@ -61,3 +61,31 @@ pub fn two_cuts(text: [Shared]) -> (List<Text>, List<Text>) {
 
   (source, target)
 }
+
+pub fn positions(start: Int, end: Int) -> List<Int> {
+  List.filled_by(end - start, at => start + at)
+}
+
+// The target has WordPiece markup. A test that calls this is also run with the lists swapped.
+pub fn either_way(source: [Text], target: [Text]) -> Alignment {
+  if each(true, false) { return align(source, target, bert()) }
+  align(target, source, Rules { source: Markup.word_piece() }).flipped()
+}
+
+// What the target gets if each label is a position, and then what's lost. In "0 ~1 2+3 - / 4",
+// those are an exact label, an altered one, a conflict and an unmatched token.
+pub fn outcome(alignment: Alignment) -> Text {
+  moved = alignment.move_labels(positions(0, alignment.source_size()))
+  var parts = moved.labels.map(got => match got {
+    :exact(label) => "{label}"
+    :altered(label) => "~{label}"
+    :conflict(labels) => numbers(labels).replace(" ", "+")
+    :unmatched | :continued => "-"
+  })
+
+  if not moved.lost.is_empty() { parts.push("/") }
+  for token in moved.lost { parts.push("{token}") }
+  parts.join(" ")
+}
+
+pub fn numbers(list: [Int]) -> Text { list.map(number => "{number}").join(" ") }
