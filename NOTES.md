@@ -1,7 +1,9 @@
 # Notes
 
 ## Open questions
-None.
+- Nothing shows whether a list was cut short, so the rule for its unknown tokens can also move the end
+  of a whole one. From `He met J . Smith .` to `he met [MASK] .`, the mask gets just `J`, and the last
+  `.` gets the first one's label, as exact. Should a caller be able to say that a list is whole?
 
 ## Rules that must always hold
 1. Each of my tokens is in exactly one group, or else is listed as unmatched.
@@ -61,6 +63,12 @@ None.
   both lists have right beside matched text are still paired one for one.
 - In a group of unknown tokens, each shares text with all of the other list's. If it would have more
   than 64 tokens in both lists, they all stay unmatched.
+- The rule for a list that's cut short only moves text if that moves the list's first or last known
+  letter, and then all of the unknown tokens inside what moved have to meet it. Text fits in full if
+  what's between each two unknown tokens is in one piece, which may start or end inside a token.
+- It also holds for unknown tokens that are first or last in a list. But a list that starts where the
+  other does isn't moved for the sake of its last ones, so `the [MASK]` stays at the start of
+  `the cat sat on the mat`.
 - A token with no text that's between two bytes of one character goes with the later byte.
 - A byte-level token with any character that stands for no byte is all read as text.
 - A byte that's no part of a character matches only the same stray byte.

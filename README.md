@@ -222,6 +222,14 @@ text with one passage cut out is matched in full. With more differences than tha
 gets likelier the closer together they are, and the fewer kinds of line there are. The same goes for
 long lists that are both mostly unknown tokens.
 
+What an unknown token hides is a guess too. Where a list is cut short, at either end, and the known
+text beyond some unknown tokens fits in full in several places, a place is preferred if it gives them
+some text, from no more tokens than there are of them. So `i [UNK] wash` ends in the `Washington` of
+`I ♥ Washington but need to wash`. That's the rule's limit: if they hide more tokens than that, the
+text beyond them can still go to a later copy, or to one inside what they hide, and be called exact.
+To keep it quick, the search may stop 64 stretches of known text from an end, and in a text that's
+nearly all one letter it only tries the earlier places.
+
 If both lists cut the same character into bytes, labels and spans follow the bytes, and the
 character's tokens are still one group.
 

@@ -145,6 +145,21 @@ pub fn Letters.is_inside_token(self, at: Int) -> Bool {
   0 < at < @owners.size and @owners[at - 1].end > @owners[at].start
 }
 
+// How many of the span's two edges are in the middle of a token.
+pub fn Letters.cuts_at(self, letters: Span) -> Int {
+  Int(@is_inside_token(letters.start)) + Int(@is_inside_token(letters.end))
+}
+
+// The place after each token's last letter. Tokens that share a character count as one.
+pub fn Letters.token_ends(self) -> List<Size> {
+  var ends = List<Size>()
+  for at in 1..=@codes.size {
+    if not @is_inside_token(at) { ends.push(at) }
+  }
+
+  ends
+}
+
 pub fn Letters.codes_in(self, letters: Span) -> [u32] { @codes[letters.start..letters.end] }
 
 // The tokens that own these letters. Tokens that share a character come as one span.

@@ -4,6 +4,7 @@
 // runs that both texts have, and the regions between those are matched in the same way.
 
 import ./anchors { exact_anchors, nearest_anchors, nearest_gram, rare_anchors }
+import ./ends { with_snug_ends }
 import ./letters { Letters, unknown }
 import ./runs { Region, Run, are_matches, passes_check }
 import ./scoring { add_best_runs }
@@ -39,7 +40,7 @@ pub fn matching_runs(source: Letters, target: Letters) -> List<Run> {
   whole = Region.whole(source.codes.size, target.codes.size)
   var pieces = List<Run>()
   add_runs(edit pieces, source, target, whole, all_searches)
-  runs = joined(pieces).filter_map(run => known_part(run, source))
+  runs = with_snug_ends(source, target, joined(pieces)).filter_map(run => known_part(run, source))
 
   // The searches aren't proved, so what's claimed of an alignment rests on this.
   if not passes_check(runs, source.codes, target.codes) {

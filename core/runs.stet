@@ -9,6 +9,13 @@ pub fn Run.start(self, side: Side) -> Size {
   if side == :source { @source } else { @target }
 }
 
+pub fn Run.flipped(self) -> Run { Run { source: @target, target: @source, size: @size } }
+
+// The run's letters from `start` up to `end`, counted from its first.
+pub fn Run.part(self, start: Int, end: Int) -> Run {
+  Run { source: @source + start, target: @target + start, size: end - start }
+}
+
 // The number of letters that this run has to lose from its start, to come after `earlier`.
 pub fn Run.overlap(self, earlier: Run) -> Int {
   max(max(earlier.source - @source, earlier.target - @target) + earlier.size, 0)
