@@ -150,6 +150,11 @@ pub fn Letters.cuts_at(self, letters: Span) -> Int {
   Int(@is_inside_token(letters.start)) + Int(@is_inside_token(letters.end))
 }
 
+// How many of these letters aren't unknown tokens.
+pub fn Letters.known_in(self, letters: Span) -> Size {
+  @codes_in(letters).count(code => code != unknown)
+}
+
 // The place after each token's last letter. Tokens that share a character count as one.
 pub fn Letters.token_ends(self) -> List<Size> {
   var ends = List<Size>()

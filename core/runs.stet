@@ -11,6 +11,13 @@ pub fn Run.start(self, side: Side) -> Size {
 
 pub fn Run.flipped(self) -> Run { Run { source: @target, target: @source, size: @size } }
 
+pub fn Run.region(self) -> Region {
+  Region {
+    source: Span { start: @source, end: @source + @size },
+    target: Span { start: @target, end: @target + @size },
+  }
+}
+
 // The run's letters from `start` up to `end`, counted from its first.
 pub fn Run.part(self, start: Int, end: Int) -> Run {
   Run { source: @source + start, target: @target + start, size: end - start }
@@ -87,6 +94,18 @@ pub fn Region.after(self, run: Run) -> Region {
     follows_run: true,
     precedes_run: @precedes_run,
   }
+}
+
+// What these runs leave of the region: a gap before each, and one after the last.
+pub fn Region.gaps(self, runs: [Run]) -> List<Region> {
+  var gaps = List<Region>(), rest = self
+  for run in runs {
+    gaps.push(rest.before(run))
+    rest = rest.after(run)
+  }
+
+  gaps.push(rest)
+  gaps
 }
 
 // At most `size` letters from the start of each side.

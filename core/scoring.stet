@@ -140,3 +140,39 @@ fn stretches_in(letters: Letters, span: Span) -> List<Int> {
 }
 
 fn start_cost(cuts: Int) -> Int { run_cost + cut_costs[cuts] }
+
+// Scores any runs in a region as the table would, except that a gap only stretches a token that's
+// matched on both sides of it.
+pub fn rough_score(source: Letters, target: Letters, region: Region, runs: [Run]) -> Int {
+  known = runs.sum(run => source.known_in(run.region().source))
+  letter_gain * known - region.gaps(runs).sum(gap => gap_cost(source, target, gap))
+}
+
+// What it costs to end a run, skip the gap and start the next.
+fn gap_cost(source: Letters, target: Letters, gap: Region) -> Int {
+  if gap.follows_run and gap.source.size() == 0 and gap.target.size() == 0 { return 0 }
+  var cost = 0
+  if gap.follows_run {
+    cost += cut_costs[cuts_between(source, target, gap.source.start, gap.target.start)]
+  }
+
+  if gap.precedes_run {
+    cost += start_cost(cuts_between(source, target, gap.source.end, gap.target.end))
+  }
+
+  if is_in_one_token(target, gap.target) { cost += stretch_cost * source.known_in(gap.source) }
+  if is_in_one_token(source, gap.source) { cost += stretch_cost * target.known_in(gap.target) }
+  cost
+}
+
+fn cuts_between(source: Letters, target: Letters, i: Int, j: Int) -> Int {
+  Int(source.is_inside_token(i)) + Int(target.is_inside_token(j))
+}
+
+fn is_in_one_token(letters: Letters, span: Span) -> Bool {
+  for at in span.start..=span.end {
+    if not letters.is_inside_token(at) { return false }
+  }
+
+  true
+}

@@ -29,6 +29,24 @@ test matched {
   "ha ha ha", "ha"       => [(0, 0, 2)]
 }
 
+fn roughly(first: Str, second: Str) -> Int {
+  (source, target) = (letters_in(first), letters_in(second))
+  region = Region.whole(source.codes.size, target.codes.size)
+  rough_score(source, target, region, best_runs(source, target))
+}
+
+test "the rough score counts letters, runs, cuts and stretches as the table does" {
+  (first, second) = each(
+    ("a", "b"),
+    ("a b c", "a c"),
+    ("a ? b", "a ? b"),
+    ("to able", "to a"),
+    ("colour", "color"),
+    ("color", "colour"),
+  )
+  expect roughly(first, second) == best_score(letters_in(first), letters_in(second), 0, 0)
+}
+
 // The best score of any match from a pair of places on, found by trying every run.
 fn best_score(source: Letters, target: Letters, from_source: Int, from_target: Int) -> Int {
   var best =
