@@ -28,6 +28,8 @@
 14. If I label only first pieces, a word's label goes to at most one token of the target, or of the
     joined list.
 15. A token that then gets a label gets the same one as it does when every piece is labelled.
+16. In ordinary prose with some words masked or left out, a phrase that comes up twice doesn't leave
+    the remaining words unmatched.
 
 ## Other rules
 - A group has no holes. A token between two pieces of one word joins their group, even if it's

@@ -217,6 +217,10 @@ a "hat" in its place, and a respelled word can take in a neighbor that the other
 come out as inexact. Where the lists differ and a word is repeated, the wrong copy can be chosen, and
 that isn't reported.
 
+In ordinary prose with some words masked or left out, a phrase that comes up twice doesn't leave the
+remaining words unmatched. A few can still be unmatched if both lists lack words in the same place,
+or if whole pages are near copies of each other.
+
 In a text that repeats itself, such as a log, an exact excerpt is found at its first place, and a
 text with one passage cut out is matched in full. With more differences than that, the wrong copy
 gets likelier the closer together they are, and the fewer kinds of line there are. The same goes for

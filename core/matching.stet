@@ -1,12 +1,14 @@
 // Matches the letters of two texts, in time and memory that grow about as fast as their sizes.
 //
 // A small region gets the best match there is. A large one is pinned at anchors, which are long
-// runs that both texts have, and the regions between those are matched in the same way.
+// runs that both texts have, and the regions between those are matched in the same way. An anchor
+// is only a guess, so the stretches that came out badly are then matched again.
 
 import ./anchors { exact_anchors, nearest_anchors, nearest_gram, rare_anchors }
 import ./ends { with_snug_ends }
 import ./letters { Letters, unknown }
-import ./runs { Region, Run, are_matches, passes_check }
+import ./mending { mended }
+import ./runs { Region, Run, are_matches, joined, passes_check }
 import ./scoring { add_best_runs }
 
 // A region is small if its table has at most this many cells for each of its letters. That's any
@@ -20,11 +22,29 @@ const window = 2 * cells_per_letter
 // since an anchor knows nothing of tokens, and may run on into the wrong word.
 const margin = 32
 
-// A way to find anchors, with the size of its grams.
-type Search = exact(Size) | rare(Size) | nearest(Size)
+// A run of this many letters is seldom a coincidence.
+const long_run = 20
+
+type Finder = exact | rare | nearest
+
+// A way to find anchors, with the size of its grams, and of the shortest anchor that's trusted.
+data Search { finder: Finder, gram: Size, shortest: Size }
 
 // The most trustworthy come first. Each is used on the large regions that those before it leave.
-const all_searches: List<Search> = [:exact(20), :rare(20), :nearest(20), :rare(8), :nearest(8)]
+const all_searches: List<Search> = [
+  Search { finder: :exact, gram: long_run, shortest: long_run },
+  Search { finder: :rare, gram: long_run, shortest: long_run },
+  Search { finder: :nearest, gram: long_run, shortest: long_run },
+  Search { finder: :rare, gram: 8, shortest: 8 },
+  Search { finder: :nearest, gram: 8, shortest: 8 },
+]
+
+// These are slower, but let single words have a say in which copy of a phrase is taken.
+const fine_searches: List<Search> = [
+  Search { finder: :rare, gram: 4, shortest: long_run },
+  Search { finder: :rare, gram: 4, shortest: 8 },
+  Search { finder: :rare, gram: 4, shortest: 4 },
+]
 
 // Returns runs of equal letters, in order in both texts. None begins just where the last one ends.
 pub fn matching_runs(source: Letters, target: Letters) -> List<Run> {
@@ -37,10 +57,7 @@ pub fn matching_runs(source: Letters, target: Letters) -> List<Run> {
     return [Run { source: 0, target: 0, size: source.codes.size }]
   }
 
-  whole = Region.whole(source.codes.size, target.codes.size)
-  var pieces = List<Run>()
-  add_runs(edit pieces, source, target, whole, all_searches)
-  runs = with_snug_ends(source, target, joined(pieces)).filter_map(run => known_part(run, source))
+  runs = searched_runs(source, target).filter_map(run => known_part(run, source))
 
   // The searches aren't proved, so what's claimed of an alignment rests on this.
   if not passes_check(runs, source.codes, target.codes) {
@@ -50,20 +67,27 @@ pub fn matching_runs(source: Letters, target: Letters) -> List<Run> {
   runs
 }
 
-// An anchor's margins are matched apart from its middle, which may split a character's letters.
-fn joined(pieces: [Run]) -> List<Run> {
-  var runs = List<Run>()
-  for piece in pieces {
-    if edit runs.last() is some(last)
-        and last.source + last.size == piece.source
-        and last.target + last.size == piece.target {
-      last.size += piece.size
-    } else {
-      runs.push(piece)
-    }
+fn searched_runs(source: Letters, target: Letters) -> List<Run> {
+  whole = Region.whole(source.codes.size, target.codes.size)
+  var runs = runs_in(source, target, whole, all_searches)
+  if not is_small(whole) and are_related(source, target, runs) {
+    runs = mended(source, target, runs, region => runs_in(source, target, region, fine_searches))
   }
 
-  runs
+  with_snug_ends(source, target, runs)
+}
+
+// Texts with no long run and few letters in common have nothing to mend.
+fn are_related(source: Letters, target: Letters, runs: [Run]) -> Bool {
+  whole = Region.whole(source.codes.size, target.codes.size)
+  known = min(source.known_in(whole.source), target.known_in(whole.target))
+  runs.any(run => run.size >= long_run) or 2 * runs.sum(run => run.size) > known
+}
+
+fn runs_in(source: Letters, target: Letters, region: Region, searches: [Search]) -> List<Run> {
+  var pieces = List<Run>()
+  add_runs(edit pieces, source, target, region, searches)
+  joined(pieces)
 }
 
 // The run from its first known letter to its last. An unknown token beside a gap may stand for more
@@ -107,17 +131,19 @@ fn is_small(region: Region) -> Bool {
 
 fn anchors_in(source: Letters, target: Letters, region: Region, search: Search) -> List<Run> {
   (source_codes, target_codes) = (source.codes_in(region.source), target.codes_in(region.target))
-  anchors = match search {
-    :exact(gram) => exact_anchors(source_codes, target_codes, gram)
-    :rare(gram) => rare_anchors_unless_misled(source_codes, target_codes, gram)
-    :nearest(gram) => nearest_anchors(source_codes, target_codes, gram)
+  found = match search.finder {
+    :exact => exact_anchors(source_codes, target_codes, search.gram)
+    :rare => rare_anchors_unless_misled(source_codes, target_codes, search.gram)
+    :nearest => nearest_anchors(source_codes, target_codes, search.gram)
   }
 
-  anchors.map(run => Run {
+  anchors = found.map(run => Run {
     source: region.source.start + run.source,
     target: region.target.start + run.target,
     size: run.size,
   })
+
+  anchors.filter(anchor => anchor.size >= search.shortest)
 }
 
 // In a text that's all repeats, the only rare grams may be slips that are in different places. So

@@ -31,6 +31,22 @@ pub fn Run.overlap(self, earlier: Run) -> Int {
 // Whether this run takes in all of `earlier`'s letters in one text, and goes on past them.
 pub fn Run.covers(self, earlier: Run) -> Bool { earlier.size <= @overlap(earlier) < @size }
 
+// An anchor's margins are matched apart from its middle, which may split a character's letters.
+pub fn joined(pieces: [Run]) -> List<Run> {
+  var runs = List<Run>()
+  for piece in pieces {
+    if edit runs.last() is some(last)
+        and last.source + last.size == piece.source
+        and last.target + last.size == piece.target {
+      last.size += piece.size
+    } else {
+      runs.push(piece)
+    }
+  }
+
+  runs
+}
+
 // The runs are equal letters, and are in order in both texts.
 pub spec fn are_matches(runs: [Run], source: [u32], target: [u32]) -> Bool {
   (every run in runs { is_match(run, source, target) }) and every j in 0..runs.size {
@@ -76,6 +92,9 @@ pub fn Region.whole(source_size: Size, target_size: Size) -> Region {
     target: Span { start: 0, end: target_size },
   }
 }
+
+// The number of letters in both of its sides together.
+pub fn Region.size(self) -> Int { @source.size() + @target.size() }
 
 // The parts of a region on each side of a run that lies within it.
 pub fn Region.before(self, run: Run) -> Region {
