@@ -1,5 +1,7 @@
 import random
-import ./span { Span }
+import ./letters { letters_of }
+import ./rules { Markup, Rules }
+import ./span { Side, Span }
 
 fn in_threes(codes: [u32]) -> Letters {
   Letters {
@@ -33,4 +35,23 @@ test "rare anchors are kept if the others only add what's between them" {
   (opening, rule) = (List.filled_by(30, at => u32(at + 1)), List.filled(50, u32(0)))
   (source, target) = (opening + rule.repeat(6), opening + (rule + [99]).repeat(6))
   expect rare_anchors_unless_misled(source, target, 20) == rare_anchors(source, target, 20)
+}
+
+// Tokens are made of a few long parts, so that one often starts or ends as another does, or is the
+// same as two others.
+test "if tokens are cut out in one place, each that's left is all in one run" (seed: u64) {
+  set_time_limit(120s)
+  var rng = random.new(seed)
+  parts = List.filled_by(3, _ => List.filled_by(1 + rng.below(70), _ => "{rng.below(2)}").join(""))
+  all = List.filled_by(3 + rng.below(20), _ => {
+    List.filled_by(1 + rng.below(3), _ => copy parts[rng.below(3)]).join("")
+  })
+
+  start = rng.below(all.size)
+  rest = all[..start] + all[start + 1 + rng.below(all.size - start)..]
+  (long, short) = (letters_of(all, Markup {}, Rules {}), letters_of(rest, Markup {}, Rules {}))
+  side = each(Side.all)
+  runs = if side == :source { matching_runs(short, long) } else { matching_runs(long, short) }
+  expect runs.sum(run => run.size) == short.codes.size
+  expect not runs.any(run => short.is_inside_token(run.start(side)))
 }
