@@ -30,6 +30,8 @@
 15. A token that then gets a label gets the same one as it does when every piece is labelled.
 16. In ordinary prose with some words masked or left out, a phrase that comes up twice doesn't leave
     the remaining words unmatched.
+17. If I cut whole tokens out of a list in one place, no token that's left is matched partly before
+    a gap and partly after it.
 
 ## Other rules
 - A group has no holes. A token between two pieces of one word joins their group, even if it's

@@ -1,6 +1,7 @@
 // Quick ways to find long runs that two texts share. Each takes time about in proportion to the
 // texts' sizes, and finds no run that's shorter than a gram, which is `gram` letters in a row.
-// The runs that they return are in order in both texts, and don't overlap.
+// The runs that they return are in order in both texts. Where two would overlap, the later one
+// loses its start, and what's left of it may be shorter.
 
 import ./letters { unknown }
 import ./runs { Run }
@@ -59,13 +60,7 @@ pub fn rare_anchors(source: [u32], target: [u32], gram: Size) -> List<Run> {
     // Its first letters may have been matched with an earlier copy of themselves.
     while runs.last() is some(last) and latest.covers(last) { runs.pop() }
     overlap = runs.last().map(last => latest.overlap(last)) else 0
-    if latest.size - overlap >= gram {
-      runs.push(Run {
-        source: latest.source + overlap,
-        target: latest.target + overlap,
-        size: latest.size - overlap,
-      })
-    }
+    if overlap < latest.size { runs.push(latest.part(overlap, latest.size)) }
   }
 
   runs

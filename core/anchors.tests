@@ -28,6 +28,7 @@ test rare {
   "abc", "abcabc"          => [(0, 0, 3)]
   "aaa", "aaaaaaaaaaa"     => []
   "xyz-abcde", "abcde+xyz" => [(4, 0, 5)]
+  "xyabc-abcd", "xyabcd"   => [(0, 0, 5), (9, 5, 1)]
   "abc-def", "abcdef"      => [(0, 0, 3), (4, 3, 3)]
 }
 
@@ -54,9 +55,13 @@ test "anchors are equal letters, in order" (first: List<Bool>, second: List<Bool
   ] {
     var i = 0, j = 0
     for run in runs {
-      expect i <= run.source and j <= run.target and run.size >= gram
+      expect i <= run.source and j <= run.target and run.size > 0
       expect source[run.source..][..run.size] == target[run.target..][..run.size]
+
+      // It's only shorter than a gram if the run before it has the rest.
+      expect run.size >= gram or i == run.source or j == run.target
       (i, j) = (run.source + run.size, run.target + run.size)
+      expect source[..i].common_suffix(target[..j]).size >= gram
     }
   }
 }

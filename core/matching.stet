@@ -10,6 +10,7 @@ import ./letters { Letters, unknown }
 import ./mending { mended }
 import ./runs { Region, Run, are_matches, joined, passes_check }
 import ./scoring { add_best_runs }
+import ./span { shifted }
 
 // A region is small if its table has at most this many cells for each of its letters. That's any
 // region of up to 256 letters on both sides, or up to 128 on one.
@@ -32,7 +33,7 @@ data Search { finder: Finder, gram: Size, shortest: Size }
 
 // The most trustworthy come first. Each is used on the large regions that those before it leave.
 const all_searches: List<Search> = [
-  Search { finder: :exact, gram: long_run, shortest: long_run },
+  Search { finder: :exact, gram: 1, shortest: long_run },
   Search { finder: :rare, gram: long_run, shortest: long_run },
   Search { finder: :nearest, gram: long_run, shortest: long_run },
   Search { finder: :rare, gram: 8, shortest: 8 },
@@ -137,13 +138,37 @@ fn anchors_in(source: Letters, target: Letters, region: Region, search: Search) 
     :nearest => nearest_anchors(source_codes, target_codes, search.gram)
   }
 
-  anchors = found.map(run => Run {
+  var anchors = found.map(run => Run {
     source: region.source.start + run.source,
     target: region.target.start + run.target,
     size: run.size,
   })
 
+  for at in 1..anchors.size {
+    count = overrun(source, target, anchors[at - 1], anchors[at])
+    anchors[at - 1].size -= count
+    anchors[at] = anchors[at].part(-count, anchors[at].size)
+  }
+
   anchors.filter(anchor => anchor.size >= search.shortest)
+}
+
+// Where one text lacks a passage, the anchor before it runs on for as long as the passage starts
+// like what follows it. Returns how many letters it has to hand to the next, for the gap between
+// them to cut the fewest tokens. Those in its margin are left to the table.
+fn overrun(source: Letters, target: Letters, anchor: Run, next: Run) -> Size {
+  var gap = Region.whole(next.source, next.target).after(anchor)
+  if gap.source.size() > 0 and gap.target.size() > 0 { return 0 }
+
+  var best = 0, fewest = source.cuts_at(gap.source) + target.cuts_at(gap.target)
+  for count in 1..=anchor.size {
+    gap = Region { source: shifted(gap.source, -1), target: shifted(gap.target, -1) }
+    if source.codes[gap.source.end] != target.codes[gap.target.end] { break }
+    cuts = source.cuts_at(gap.source) + target.cuts_at(gap.target)
+    if cuts < fewest { (best, fewest) = (count, cuts) }
+  }
+
+  if best > margin_of(anchor) { best } else { 0 }
 }
 
 // In a text that's all repeats, the only rare grams may be slips that are in different places. So
@@ -169,10 +194,9 @@ fn most_matches(region: Region, anchors: [Run]) -> Int {
 }
 
 // A short anchor keeps its middle letter or two.
-fn without_margins(run: Run) -> Run {
-  trim = min(margin, (run.size - 1) / 2)
-  Run { source: run.source + trim, target: run.target + trim, size: run.size - 2 * trim }
-}
+fn margin_of(anchor: Run) -> Int { min(margin, (anchor.size - 1) / 2) }
+
+fn without_margins(run: Run) -> Run { run.part(margin_of(run), run.size - margin_of(run)) }
 
 // Where there's no anchor at all, a window slides along both texts. Only the runs that start in its
 // first half are kept, since the later ones were chosen without seeing what comes next.
