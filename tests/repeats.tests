@@ -2,7 +2,7 @@
 
 import random { Rng }
 import tokalign { Span, align }
-import ./helpers { span, tokens }
+import ./helpers { either_way, numbers, outcome, positions, span, tokens }
 
 const log_lines: List<Text> = [
   "INFO request served from the cache in time .",
@@ -110,4 +110,10 @@ test "a stray token in each copy of a text unmatches no other" (seed: u64) {
   text = repetitive(edit rng)
   (source, target) = (with_stray(edit rng, text), with_stray(edit rng, text))
   for token, place in places_in(source, target, true) { expect place != -1 or target[token] == "7" }
+}
+
+test "an excerpt of a log doesn't start inside an earlier line's word" {
+  line = "connected client alpha on port eighty after the usual handshake . "
+  expect outcome(either_way(tokens("dis{line.repeat(6)}"), tokens(line.repeat(5))))
+    == "{numbers(positions(11, 66))} / {numbers(positions(0, 11))}"
 }
