@@ -117,3 +117,36 @@ test "an excerpt of a log doesn't start inside an earlier line's word" {
   expect outcome(either_way(tokens("dis{line.repeat(6)}"), tokens(line.repeat(5))))
     == "{numbers(positions(11, 66))} / {numbers(positions(0, 11))}"
 }
+
+// Every line has the same letters as the excerpt's, but a few have more at one end.
+test "an excerpt of any length goes to the first place where it cuts no token" (seed: u64) {
+  set_time_limit(120s)
+  var rng = random.new(seed)
+  (line, count) = ("connected client alpha on port eighty", 1 + rng.below(30))
+  lines = "{line} ".repeat(count).trim()
+  text = tokens(
+    List
+        .filled_by(5, _ => match rng.below(5) {
+          0 => "dis{lines} "
+          1 => "{lines}one "
+          2 => "re{lines}two "
+          3 => "{line} "
+          else => "7 "
+        })
+        .join("")
+      + lines
+  )
+
+  excerpt = tokens(lines)
+  var first = 0
+  while not text[first..].starts_with(excerpt) { first += 1 }
+  expect places_in(text, excerpt, each(true, false)) == positions(first, first + excerpt.size)
+}
+
+test "an excerpt that has to end inside a word needn't start inside one too" {
+  line = "connected client alpha on port eighty after the usual handshake . "
+  count = each(1, 5, 50)
+  excerpt = tokens("{line.repeat(count)} connected cli")
+  expect places_in(tokens("dis{line.repeat(count + 2)}"), excerpt, each(true, false))
+    == positions(11, 11 + excerpt.size - 1) + [-1]
+}
