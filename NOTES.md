@@ -32,6 +32,8 @@
     the remaining words unmatched.
 17. If I cut whole tokens out of a list in one place, no token that's left is matched partly before
     a gap and partly after it.
+18. However long an exact excerpt is, it goes to the first place where neither of its ends is inside
+    a token, if there's such a place.
 
 ## Other rules
 - A group has no holes. A token between two pieces of one word joins their group, even if it's
@@ -50,6 +52,8 @@
 - A lone character that two words share in their middles isn't enough to group them.
 - If passages were reordered, the longer is matched and the other is unmatched. If an excerpt fits
   two places equally well, it gets the first.
+- An exact excerpt with no place for rule 18 goes to the first where just one end is inside a token.
+  It's read as cut short there, even if it could also be read as whole tokens with a gap.
 - Of two copies of a word that fit equally well, the earlier is taken, with no report.
 - The Treebank's quote marks are always read as `"` and `'`, even if the other list has backticks.
 - Composed and decomposed accents are the same text, unless `ignored_chars` has a character of either

@@ -221,10 +221,11 @@ In ordinary prose with some words masked or left out, a phrase that comes up twi
 remaining words unmatched. A few can still be unmatched if both lists lack words in the same place,
 or if whole pages are near copies of each other.
 
-In a text that repeats itself, such as a log, an exact excerpt is found at its first place, and a
-text with one passage cut out is matched in full. With more differences than that, the wrong copy
-gets likelier the closer together they are, and the fewer kinds of line there are. The same goes for
-long lists that are both mostly unknown tokens.
+In a text that repeats itself, such as a log, an exact excerpt is found at the first place where
+neither of its ends is inside a token, if there's one. A list with whole tokens cut out in one place
+is matched in full, and none of its tokens is split by the gap. With more differences than that, the
+wrong copy gets likelier the closer together they are, and the fewer kinds of line there are. The same
+goes for long lists that are both mostly unknown tokens.
 
 What an unknown token hides is a guess too. Where a list is cut short, at either end, and the known
 text beyond some unknown tokens fits in full in several places, a place is preferred if it gives them

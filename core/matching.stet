@@ -8,6 +8,7 @@ import ./anchors { exact_anchors, nearest_anchors, nearest_gram, rare_anchors }
 import ./ends { with_snug_ends }
 import ./letters { Letters, unknown }
 import ./mending { mended }
+import ./places { places_of }
 import ./runs { Region, Run, are_matches, joined, passes_check }
 import ./scoring { add_best_runs }
 import ./span { shifted }
@@ -58,7 +59,13 @@ pub fn matching_runs(source: Letters, target: Letters) -> List<Run> {
     return [Run { source: 0, target: 0, size: source.codes.size }]
   }
 
-  runs = searched_runs(source, target).filter_map(run => known_part(run, source))
+  found: List<Run> = if whole_excerpt(source, target) is some(run) {
+    [run]
+  } else {
+    searched_runs(source, target)
+  }
+
+  runs = found.filter_map(run => known_part(run, source))
 
   // The searches aren't proved, so what's claimed of an alignment rests on this.
   if not passes_check(runs, source.codes, target.codes) {
@@ -66,6 +73,25 @@ pub fn matching_runs(source: Letters, target: Letters) -> List<Run> {
   }
 
   runs
+}
+
+// All of the shorter text as one run, if no other match could be better.
+fn whole_excerpt(source: Letters, target: Letters) -> Run? {
+  if target.codes.size < source.codes.size {
+    excerpt_in(source, target)
+  } else {
+    excerpt_in(target, source).map(run => run.flipped())
+  }
+}
+
+// The first of the places that cut the fewest tokens. One that cuts a token at both ends is left to
+// the searches, since two runs of whole tokens would be better.
+fn excerpt_in(text: Letters, excerpt: Letters) -> Run? {
+  size = excerpt.codes.size
+  if size == 0 { return none }
+  places = places_of(excerpt.codes, text.codes)
+  best = try places.min_by(place => text.cuts_at(place))
+  if text.cuts_at(best) < 2 { Run { source: best.start, target: 0, size } } else { none }
 }
 
 fn searched_runs(source: Letters, target: Letters) -> List<Run> {
