@@ -232,14 +232,15 @@ text beyond some unknown tokens fits in full in several places, a place is prefe
 some text, from no more tokens than there are of them. So `i [UNK] wash` ends in the `Washington` of
 `I ♥ Washington but need to wash`. That's the rule's limit: if they hide more tokens than that, the
 text beyond them can still go to a later copy, or to one inside what they hide, and be called exact.
-To keep it quick, the search may stop 64 stretches of known text from an end, and in a text that's
-nearly all one letter it only tries the earlier places.
+To keep it quick, the search may stop 64 stretches of known text from an end, and in a long text
+that just repeats a few letters it only tries the earlier places.
 
 If both lists cut the same character into bytes, labels and spans follow the bytes, and the
 character's tokens are still one group.
 
 Time and memory grow about in proportion to the text. 200,000 words take 0.1 s if the texts are the
-same, 0.5 s if one word in 50 is respelled, and 4 s if they're unrelated, in about 250 MB.
+same, 0.5 s if one word in 50 is respelled, 0.6 s if three in ten are masked or left out, and 4 s if
+they're unrelated, in about 250 MB.
 
 ## What's proved
 The proofs start from each list's *letters*, which are the characters that remain once the rules
@@ -308,9 +309,11 @@ are equal letters and are in order, and panics if they aren't. The proofs above 
 ## What's only tested
 - Reading the letters, and so that two cuts of one text have the same ones, and that vowel signs are
   among them. core/letters.tests tries every nonspacing mark.
-- That the matches are good ones where the texts differ. Short ones are compared with a search of
-  every possibility, tests/repeats.tests draws logs and tables, and test/large.stet runs texts as
-  long as a book. Where the letters differ at all, matching nothing would meet every claim.
+- That the matches are good ones where the texts differ, which is all that's said above of how they're
+  chosen. Short ones are compared with a search of every possibility. In tests/, repeats.tests and
+  cut_out.tests draw logs and tables, prose.tests masks and drops words of real prose, and
+  cut_short.tests cuts lists near unknown tokens. test/large.stet runs texts as long as a book. Where
+  the letters differ at all, matching nothing would meet every claim.
 - Which bytes of a cut character go together, and which tokens an ignored one shares text with.
   tests/model.tests compares groups, labels and spans with where each byte went, for every pair of
   tokenizers.

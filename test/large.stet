@@ -48,6 +48,46 @@ fn check(name: Str, source: [Text], target: [Text], first: Int, size: Int) {
   if groups.map(group => group.source) != expected { fail Mismatch { name } }
 }
 
+// Puts `others` in place of some of the words.
+fn damaged(words: [Text], percent: Int, others: [Text]) -> List<Text> {
+  var rng = random.new(4), list = List<Text>()
+  for word in words {
+    if rng.below(100) < percent { list.extend(others) } else { list.push(word) }
+  }
+
+  list
+}
+
+fn check_known_are_matched(name: Str, source: [Text], target: [Text]) {
+  unmatched = timed(name, source, target).unmatched_target
+  if unmatched.any(token => target[token] != "[MASK]") { fail Mismatch { name } }
+}
+
+// These take the paths that match a stretch again, or move a list's ends or an anchor's.
+fn check_damaged(words: [Text]) {
+  masked = damaged(words, 30, ["[MASK]"])
+  check_known_are_matched("3 words in 10 masked", words, masked)
+  check_known_are_matched("3 words in 10 left out", words, damaged(words, 30, []))
+  check_known_are_matched("one token against masks", [words.join(" ")], masked[..word_count / 2])
+  _ = timed("one word in 50 replaced", words, damaged(words, 2, ["12345"]))
+
+  // Every known token fits everywhere.
+  same = List<Text>.filled(word_count, "a")
+  check_known_are_matched("one word and masks", same, damaged(same[..word_count / 2], 30, [
+    "[MASK]",
+  ]))
+  check_known_are_matched(
+    "an excerpt that always cuts a token",
+    List<Text>.filled(word_count, "aa"),
+    same[1..],
+  )
+
+  lines = List.filled_by(5, at => "{"x".repeat(word_count)}{at}")
+  if timed("a long line cut out", lines, lines[..2] + lines[3..]).unmatched_source != [2] {
+    fail Mismatch { name: "a long line cut out" }
+  }
+}
+
 // Both lists cut every character into bytes, and each byte has to keep its own label.
 fn check_bytes() {
   syllables =
@@ -110,6 +150,7 @@ fn main() {
   )
   check("a log", log, pieces(respelled(log, 500)), 0, word_count)
 
+  check_damaged(words)
   _ = timed("unrelated texts", words, book(2))
   check("nothing in common", words, List<Text>.filled(word_count, "12345"), 0, 0)
 
