@@ -232,6 +232,7 @@ text beyond some unknown tokens fits in full in several places, a place is prefe
 some text, from no more tokens than there are of them. So `i [UNK] wash` ends in the `Washington` of
 `I ♥ Washington but need to wash`. That's the rule's limit: if they hide more tokens than that, the
 text beyond them can still go to a later copy, or to one inside what they hide, and be called exact.
+Nothing shows whether a list was cut short, so the rule can also move an end of one that wasn't.
 To keep it quick, the search may stop 64 stretches of known text from an end, and in a long text
 that just repeats a few letters it only tries the earlier places.
 
