@@ -65,6 +65,10 @@ test "a list is read as cut short if that keeps an unknown token to one token" {
   expect labelled("He met J . Smith .", "he met [MASK] .") == "0 1 ~2 3 / 4 5"
 }
 
+test "that can move a whole list's first word into what a mask hides" {
+  expect labelled("If you specify a name", "if [MASK] a name") == "~2 ~2 3 4 / 0 1"
+}
+
 fn word(edit rng: Rng, longest: Size) -> Text {
   List.filled_by(1 + rng.below(longest), _ => "{Char(u8('a') + u8(rng.below(3)))}").join("")
 }

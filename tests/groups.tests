@@ -1,6 +1,6 @@
 import random
 import tokalign { Markup, Rules, align }
-import ./helpers { Piece, Shared, aligned, bert, cut_up, described, joined, two_cuts }
+import ./helpers { Piece, Shared, aligned, bert, cut_up, described, joined, outcome, two_cuts }
 import ./tokenizers { Tokenizer }
 
 test "a contraction lines up with its three lowercase pieces" {
@@ -24,6 +24,12 @@ test "a word that one list lacks is unmatched, and spoils no other group" {
   expect described("the then end", "then end") == "then=then end=end <the"
   expect described("my dog ran", "my cat ran") == "my=my ran=ran <dog >cat"
   expect described("one two three", "three one two") == "one=one two=two <three >three"
+}
+
+test "Korean words are grouped for the letters that their syllables share" {
+  expect outcome(aligned("대학생", "과학자", bert())) == "~0"
+  expect outcome(aligned("고양이", "강아지", bert())) == "~0"
+  expect outcome(aligned("大学生", "科学家", bert())) == "- / 0"
 }
 
 test "a list that was cut short doesn't reach for the other's end" {

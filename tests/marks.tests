@@ -1,6 +1,6 @@
 import random
 import tokalign { Group, Markup, OnCut, Rules, align }
-import ./helpers { aligned, bert, every_span, span, tokens }
+import ./helpers { aligned, bert, every_span, outcome, span, tokens }
 import ./tokenizers { Tokenizer }
 
 test "accents are ignored by either rule" {
@@ -8,6 +8,31 @@ test "accents are ignored by either rule" {
   expect aligned(accented, bare).is_same_text()
   expect aligned(accented, bare, Rules { ignore_accents: false, ignore_marks: true }).is_same_text()
   expect not aligned(accented, bare, Rules { ignore_accents: false }).is_same_text()
+}
+
+test "a mark is an accent even if it changes the meaning" {
+  (source, target) = each(("x ≠ y", "x = y"), ("バス", "パス"), ("мой", "мои"))
+  expect aligned(source, target, bert()).is_same_text()
+  expect not aligned(source, target, Rules { ..bert(), ignore_accents: false }).is_same_text()
+}
+
+test "a superscript is only typography" {
+  expect aligned("10²", "102", bert()).is_same_text()
+  expect not aligned("10²", "102", Rules { ..bert(), ignore_typography: false }).is_same_text()
+}
+
+test "an accent that stands alone is lost if both accents and typography are ignored" {
+  text = "a \u{b4} b"
+  expect outcome(aligned(text, text, bert())) == "0 - 2 / 1"
+  expect outcome(aligned(text, text, Rules { ..bert(), ignore_accents: false })) == "0 1 2"
+  expect outcome(aligned(text, text, Rules { ..bert(), ignore_typography: false })) == "0 1 2"
+}
+
+test "a token that's only an ignored accent is left out of its entity, with no misfit" {
+  rules = Rules { target: Markup.sentence_piece() }
+  alignment = aligned("caf\u{e9} now", "▁cafe \u{301} ▁now", rules)
+  moved = alignment.move_tags(tokens("B-X O"), each(OnCut.all))
+  expect moved.tags == tokens("B-X O O") and moved.misfits == []
 }
 
 test "an uncased BERT's pieces are the same text if marks are ignored" {

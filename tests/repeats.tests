@@ -150,3 +150,11 @@ test "an excerpt that has to end inside a word needn't start inside one too" {
   expect places_in(tokens("dis{line.repeat(count + 2)}"), excerpt, each(true, false))
     == positions(11, 11 + excerpt.size - 1) + [-1]
 }
+
+test "a long excerpt that cuts a token at both ends still goes to its first place" {
+  line = "connected client alpha on port eighty after the usual handshake . "
+  var excerpt = tokens("{line.repeat(6)} connected cli")
+  excerpt[0] = "nected"
+  expect outcome(either_way(tokens(line.repeat(12)), excerpt))
+    == "~0 {numbers(positions(1, 67))} ~67 / {numbers(positions(68, 132))}"
+}

@@ -1,5 +1,5 @@
 import tokalign { Group, Markup, Rules, align }
-import ./helpers { aligned, bert, described, span }
+import ./helpers { aligned, bert, described, outcome, span, tokens }
 
 test "an unknown token stands for what the other list has in its place" {
   expect described("I ♥ junk", "i [UNK] junk", bert()) == "I=i ♥=[UNK] junk=junk"
@@ -61,6 +61,22 @@ test "one beside a token that matches nothing stands for nothing" {
   expect described("a ♥ b", "a [UNK] 7 b", bert()) == "a=a b=b <♥ >[UNK] >7"
   expect described("a 7 [UNK] b", "a ♥ b", Rules { source: Markup.word_piece() })
     == "a=a b=b <7 <[UNK] >♥"
+}
+
+test "one beside a respelled end of a word stands for nothing" {
+  expect outcome(aligned("the centre ♥ now", "the center [UNK] now", bert())) == "0 ~1 - 3 / 2"
+}
+
+test "one that hides ignored punctuation takes its neighbor's text" {
+  rules = Rules { target: Markup.sentence_piece(), ignore_punctuation: true }
+  expect outcome(aligned("Hi \{ 東京 } ok", "▁Hi ▁ <unk> ▁ <unk> ▁ <unk> ▁ok", rules))
+    == "0 - ~2 ~2 ~2 ~2 ~2 4 / 1 3"
+}
+
+test "if each character is a token, a word between masks can be matched inside another" {
+  chars = "Then he left".char_list().map(char => "{char}")
+  expect outcome(align(chars, tokens("[MASK] he [MASK]"), bert()))
+    == "~0 1+2 - / 3 4 5 6 7 8 9 10 11"
 }
 
 test "one also stands for the other list's unknown tokens, and whatever is around them" {

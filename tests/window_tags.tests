@@ -3,7 +3,7 @@ import tokalign {
   BadTag, BadWindow, Disagreement, Entity, Misfit, OnCut, Span, TagsFromWindows, Vote,
   WindowAlignment, WrongCount, WrongWindowCount, align, align_windows,
 }
-import ./helpers { span, tokens }
+import ./helpers { bert, span, tokens }
 import ./window_helpers { aligned_trip, all_passage, drawn_windows, trip }
 
 // The tags of the trip's windows, given those of their passages.
@@ -147,6 +147,18 @@ test "an entity that's cut between passages with no overlap comes back as two" {
   alignment = align_windows(tokens("New York"), [all_passage("new"), all_passage("york")])
   back = there_and_back(alignment, ["B-X", "I-X"])
   expect back.moved.tags == ["B-X", "B-X"] and back.disagreements == []
+}
+
+test "an entity that one window refuses can come back short, though another has it whole" {
+  windows = [all_passage("at new york city"), all_passage("york city now", 2)]
+  alignment = align_windows(tokens("at New York City now"), windows, bert())
+  there = alignment.tags_to_windows(tokens("O B-LOC I-LOC I-LOC O"), :refuse)
+  in_windows = there.windows.map(window => window.tags)
+  expect in_windows == [tokens("O B-LOC I-LOC I-LOC"), tokens("O O O")] and there.never_whole == []
+
+  back = alignment.tags_from_windows(in_windows, :refuse)
+  expect back.moved.tags == tokens("O B-LOC I-LOC O O") and back.moved.misfits == []
+  expect back.disagreements.map(found => found.token) == [2, 3]
 }
 
 test "a bad tag fails even if it would be overruled, but isn't read outside a passage" {
