@@ -14,39 +14,6 @@ const max_repeats = 8
 // equal letters. A place that can't be paired may have none.
 data Grams { source: List<Size?>, target: List<Size?>, count: Size }
 
-// Finds all of the shorter text, if it's an excerpt of the other or lacks just one passage. That
-// needs no guessing, however much the texts repeat themselves.
-pub fn exact_anchors(source: [u32], target: [u32], gram: Size) -> List<Run> {
-  size = min(source.size, target.size)
-  head = source.common_prefix(target).size
-  tail = source[head..].common_suffix(target[head..]).size
-  var runs = List<Run>()
-  if first_place(source, target) is some(i) {
-    runs.push(Run { source: i, target: 0, size })
-  } else if first_place(target, source) is some(j) {
-    runs.push(Run { source: 0, target: j, size })
-  } else if head + tail == size {
-    runs.push(Run { source: 0, target: 0, size: head })
-    runs.push(Run { source: source.size - tail, target: target.size - tail, size: tail })
-  }
-
-  runs.filter(run => run.size >= gram)
-}
-
-fn first_place(text: [u32], excerpt: [u32]) -> Size? {
-  Size((try as_bytes(text).find_bytes(as_bytes(excerpt))) / 4)
-}
-
-// Only the first of a letter's four bytes is 0xff, so a search can't match out of step.
-fn as_bytes(codes: [u32]) -> List<u8> {
-  var bytes = List<u8>()
-  for code in codes {
-    bytes.extend([0xff, u8(code >> 14), u8((code >> 7) & 127), u8(code & 127)])
-  }
-
-  bytes
-}
-
 // Builds runs around as many rare grams as can be matched in order. Those are seldom a
 // coincidence, so this finds its way past an insertion of any size.
 pub fn rare_anchors(source: [u32], target: [u32], gram: Size) -> List<Run> {

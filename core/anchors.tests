@@ -1,3 +1,5 @@
+import ./excerpts { exact_anchors }
+
 fn codes(text: Str) -> List<u32> { text.bytes.map(byte => u32(byte)) }
 
 fn triples(runs: [Run]) -> List<(Int, Int, Int)> {
@@ -5,14 +7,14 @@ fn triples(runs: [Run]) -> List<(Int, Int, Int)> {
 }
 
 fn exact(source: Str, target: Str) -> List<(Int, Int, Int)> {
-  triples(exact_anchors(codes(source), codes(target), 3))
+  triples(exact_anchors(codes(source), codes(target)))
 }
 
 test exact {
   "-abcabc", "abc"     => [(1, 0, 3)]
   "abc", "-abcabc"     => [(0, 1, 3)]
   "abc--def", "abcdef" => [(0, 0, 3), (5, 3, 3)]
-  "abcd", "abc--d"     => [(0, 0, 3)]
+  "abcd", "abc--d"     => [(0, 0, 3), (3, 5, 1)]
   "abc-def", "abc+def" => []
 }
 
@@ -47,11 +49,11 @@ test nearest {
 
 test "anchors are equal letters, in order" (first: List<Bool>, second: List<Bool>) {
   (source, target) = (first.map(bit => u32(Int(bit))), second.map(bit => u32(Int(bit))))
-  gram = each(1, 3, 5)
-  for runs in [
-    exact_anchors(source, target, gram),
-    rare_anchors(source, target, gram),
-    nearest_anchors(source, target, gram),
+  size = each(1, 3, 5)
+  for (runs, gram) in [
+    (exact_anchors(source, target), 1),
+    (rare_anchors(source, target, size), size),
+    (nearest_anchors(source, target, size), size),
   ] {
     var i = 0, j = 0
     for run in runs {

@@ -4,11 +4,11 @@
 // runs that both texts have, and the regions between those are matched in the same way. An anchor
 // is only a guess, so the stretches that came out badly are then matched again.
 
-import ./anchors { exact_anchors, nearest_anchors, nearest_gram, rare_anchors }
+import ./anchors { nearest_anchors, nearest_gram, rare_anchors }
 import ./ends { with_snug_ends }
+import ./excerpts { exact_anchors, whole_excerpt }
 import ./letters { Letters, unknown }
 import ./mending { mended }
-import ./places { places_of }
 import ./runs { Region, Run, are_matches, joined, passes_check }
 import ./scoring { add_best_runs }
 import ./span { shifted }
@@ -27,25 +27,26 @@ const margin = 32
 // A run of this many letters is seldom a coincidence.
 const long_run = 20
 
-type Finder = exact | rare | nearest
+// The last two look for grams, and hold their size.
+type Finder = exact | rare(Size) | nearest(Size)
 
-// A way to find anchors, with the size of its grams, and of the shortest anchor that's trusted.
-data Search { finder: Finder, gram: Size, shortest: Size }
+// A way to find anchors, and the size of the shortest that's trusted.
+data Search { finder: Finder, shortest: Size }
 
 // The most trustworthy come first. Each is used on the large regions that those before it leave.
 const all_searches: List<Search> = [
-  Search { finder: :exact, gram: 1, shortest: long_run },
-  Search { finder: :rare, gram: long_run, shortest: long_run },
-  Search { finder: :nearest, gram: long_run, shortest: long_run },
-  Search { finder: :rare, gram: 8, shortest: 8 },
-  Search { finder: :nearest, gram: 8, shortest: 8 },
+  Search { finder: :exact, shortest: long_run },
+  Search { finder: :rare(long_run), shortest: long_run },
+  Search { finder: :nearest(long_run), shortest: long_run },
+  Search { finder: :rare(8), shortest: 8 },
+  Search { finder: :nearest(8), shortest: 8 },
 ]
 
 // These are slower, but let single words have a say in which copy of a phrase is taken.
 const fine_searches: List<Search> = [
-  Search { finder: :rare, gram: 4, shortest: long_run },
-  Search { finder: :rare, gram: 4, shortest: 8 },
-  Search { finder: :rare, gram: 4, shortest: 4 },
+  Search { finder: :rare(4), shortest: long_run },
+  Search { finder: :rare(4), shortest: 8 },
+  Search { finder: :rare(4), shortest: 4 },
 ]
 
 // Returns runs of equal letters, in order in both texts. None begins just where the last one ends.
@@ -73,25 +74,6 @@ pub fn matching_runs(source: Letters, target: Letters) -> List<Run> {
   }
 
   runs
-}
-
-// All of the shorter text as one run, if no other match could be better.
-fn whole_excerpt(source: Letters, target: Letters) -> Run? {
-  if target.codes.size < source.codes.size {
-    excerpt_in(source, target)
-  } else {
-    excerpt_in(target, source).map(run => run.flipped())
-  }
-}
-
-// The first of the places that cut the fewest tokens. One that cuts a token at both ends is left to
-// the searches, since two runs of whole tokens would be better.
-fn excerpt_in(text: Letters, excerpt: Letters) -> Run? {
-  size = excerpt.codes.size
-  if size == 0 { return none }
-  places = places_of(excerpt.codes, text.codes)
-  best = try places.min_by(place => text.cuts_at(place))
-  if text.cuts_at(best) < 2 { Run { source: best.start, target: 0, size } } else { none }
 }
 
 fn searched_runs(source: Letters, target: Letters) -> List<Run> {
@@ -159,9 +141,9 @@ fn is_small(region: Region) -> Bool {
 fn anchors_in(source: Letters, target: Letters, region: Region, search: Search) -> List<Run> {
   (source_codes, target_codes) = (source.codes_in(region.source), target.codes_in(region.target))
   found = match search.finder {
-    :exact => exact_anchors(source_codes, target_codes, search.gram)
-    :rare => rare_anchors_unless_misled(source_codes, target_codes, search.gram)
-    :nearest => nearest_anchors(source_codes, target_codes, search.gram)
+    :exact => exact_anchors(source_codes, target_codes)
+    :rare(gram) => rare_anchors_unless_misled(source_codes, target_codes, gram)
+    :nearest(gram) => nearest_anchors(source_codes, target_codes, gram)
   }
 
   var anchors = found.map(run => Run {
