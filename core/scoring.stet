@@ -40,6 +40,15 @@ type GapStep = end_run | skip_source | skip_target
 // How a cell's scores were reached. `starts_run` is about the letter that led to `in_run`.
 data Steps { starts_run: Bool, gap: GapStep }
 
+// A region is small if its table has at most this many cells for each of its letters. That's any
+// region of up to 256 letters on both sides, or up to 128 on one.
+pub const cells_per_letter = 128
+
+pub fn is_small(region: Region) -> Bool {
+  (height, width) = (region.source.size(), region.target.size())
+  height * width <= cells_per_letter * (height + width)
+}
+
 // Appends the region's runs in order. It takes time and memory in proportion to the region's area.
 pub fn add_best_runs(edit runs: List<Run>, source: Letters, target: Letters, region: Region) {
   (steps, ends_in_run) = fill_table(source, target, region)

@@ -88,7 +88,7 @@ fn Passage.written(self, letter: Str, size: Size) -> List<Text> {
   }
 }
 
-// Most passages are short, but a few are longer than the window that slides along the texts.
+// Most passages are short, but a few are longer than the frame that slides along the texts.
 fn marks_apart(edit rng: random.Rng, marks: [Text], kind: Passage, letter: Str) -> List<Text> {
   marks.flat_map(mark => {
     size = 2 + rng.below(if rng.below(50) == 0 { 600 } else { 4 })
