@@ -63,7 +63,7 @@ fn check_known_are_matched(name: Str, source: [Text], target: [Text]) {
   if unmatched.any(token => target[token] != "[MASK]") { fail Mismatch { name } }
 }
 
-// These take the paths that match a stretch again, or move a list's ends or an anchor's.
+// These take the paths that match a section again, or move a list's ends or an anchor's.
 fn check_damaged(words: [Text]) {
   masked = damaged(words, 30, ["[MASK]"])
   check_known_are_matched("3 words in 10 masked", words, masked)
