@@ -5,15 +5,16 @@
 // 2. The searches pin the texts at anchors, and match what's between those (searches.stet).
 // 3. An anchor is only a guess, so the parts that came out badly are matched again (mending.stet).
 // 4. An end of a list is moved, if that makes the unknown tokens near it snug (ends.stet).
-// 5. Each run loses the unknown tokens at its edges, and all of the runs are checked.
+// 5. Each run loses the unknown tokens at its edges (unknowns.stet), and the runs are checked.
 
 import ./ends { with_snug_ends }
 import ./excerpts { whole_excerpt }
-import ./letters { Letters, unknown }
+import ./letters { Letters }
 import ./mending { mended }
 import ./runs { Region, Run, are_matches, passes_check }
 import ./scoring { is_small }
 import ./searches { all_searches, fine_searches, long_run, runs_in }
+import ./unknowns { known_part }
 
 // Returns runs of equal letters, in order in both texts. None begins just where the last one ends.
 pub fn matching_runs(source: Letters, target: Letters) -> List<Run> {
@@ -57,13 +58,4 @@ fn are_related(source: Letters, target: Letters, runs: [Run]) -> Bool {
   whole = Region.whole(source.codes.size, target.codes.size)
   known = min(source.known_in(whole.source), target.known_in(whole.target))
   runs.any(run => run.size >= long_run) or 2 * runs.sum(run => run.size) > known
-}
-
-// The run from its first known letter to its last. An unknown token beside a gap may stand for more
-// than the other list's unknown token, so it's left to be paired with the gap.
-fn known_part(run: Run, source: Letters) -> Run? {
-  codes = source.codes[run.source..][..run.size]
-  first = try codes.find_where(code => code != unknown)
-  last = try codes.find_last_where(code => code != unknown)
-  Run { source: run.source + first, target: run.target + first, size: last + 1 - first }
 }

@@ -1,11 +1,13 @@
-// Goes from matched letters back to tokens.
+// Goes from matched letters back to tokens. This links the tokens of each run, and leaves the gaps
+// between runs to unknowns.stet.
 
 import ./letters { Letters, are_owned, are_rising, letters_of_both, starts_token, unknown }
 import ./links { Link, Links, are_tied, ends_at, is_clean_cut }
 import ./matching { matching_runs }
 import ./rules { Rules }
 import ./runs { Region, Run, are_matches }
-import ./span { Side, Span }
+import ./span { Side }
+import ./unknowns { link_unknowns }
 
 pub type Pairing {
   pub readonly links: Links,
@@ -109,9 +111,7 @@ pub fn Pairing.flipped(self) -> Pairing {
     is_target_altered: @is_source_altered,
     source: @target,
     target: @source,
-    runs: proof_only(
-      @runs.map(run => Run { source: run.target, target: run.source, size: run.size })
-    ),
+    runs: proof_only(@runs.map(run => run.flipped())),
   }
 }
 
@@ -160,69 +160,6 @@ fn link_run(edit links: Links, source: Letters, target: Letters, run: Run) {
       links.add(link)
     }
   }
-}
-
-// Each token of an unknown group gets all of its labels, which takes memory in proportion to the
-// group's size squared. So a group isn't made if both lists would have more tokens in it than this.
-const max_unknown_group = 64
-
-// If one side of a gap between runs is nothing but unknown tokens, they stand for the other side.
-fn link_unknowns(edit links: Links, source: Letters, target: Letters, gap: Region) {
-  claim if gap.source.start == gap.source.end { identical(links, old links) }
-  claim links.all.starts_with(old links.all)
-  claim links.source_size == old links.source_size and links.target_size == old links.target_size
-
-  if gap.source.size() == 0 or gap.target.size() == 0 { return }
-  is_source_unknown = source.codes_in(gap.source).all(code => code == unknown)
-  is_target_unknown = target.codes_in(gap.target).all(code => code == unknown)
-  if not is_source_unknown and not is_target_unknown {
-    return link_edge_unknowns(edit links, source, target, gap)
-  }
-
-  (sources, targets) = (source.tokens_in(gap.source), target.tokens_in(gap.target))
-  stand_for_one =
-    (is_source_unknown and targets.size == 1) or (is_target_unknown and sources.size == 1)
-
-  // At either end of the text a list may have been cut short, and an unknown token there mustn't
-  // swallow all that the other list has left.
-  is_enclosed = gap.follows_run and gap.precedes_run
-  if sources.size == targets.size {
-    for at, tokens in sources { links.add(Link { source: tokens, target: targets[at] }) }
-  } else if is_enclosed or stand_for_one {
-    // There's no telling which stands for which, so each may have text from any of the others.
-    all = Link { source: covering(sources), target: covering(targets) }
-    if min(all.source.size(), all.target.size()) <= max_unknown_group { links.add(all) }
-  } else {
-    link_edge_unknowns(edit links, source, target, gap)
-  }
-}
-
-// Runs stop short of the unknown tokens that both lists have at their edges. This pairs those.
-fn link_edge_unknowns(edit links: Links, source: Letters, target: Letters, gap: Region) {
-  claim links.all.starts_with(old links.all)
-  claim links.source_size == old links.source_size and links.target_size == old links.target_size
-
-  (sources, targets) = (source.codes_in(gap.source), target.codes_in(gap.target))
-  leading = if gap.follows_run { sources.common_prefix(targets).size } else { 0 }
-  trailing = if gap.precedes_run {
-    sources[leading..].common_suffix(targets[leading..]).size
-  } else {
-    0
-  }
-
-  for ahead in 0..leading {
-    (i, j) = (gap.source.start + ahead, gap.target.start + ahead)
-    links.add(Link { source: source.owners[i], target: target.owners[j] })
-  }
-
-  for back in reverse 1..=trailing {
-    (i, j) = (gap.source.end - back, gap.target.end - back)
-    links.add(Link { source: source.owners[i], target: target.owners[j] })
-  }
-}
-
-fn covering(spans: [Span]) -> Span {
-  Span { start: spans[0].start, end: spans[spans.size - 1].end }
 }
 
 fn altered_tokens(letters: Letters, runs: [Run], side: Side, token_count: Size) -> List<Bool> {
