@@ -1,7 +1,11 @@
 # Notes
 
 ## Open questions
-None.
+- Should only unknown tokens be paired for being right beside matched text? Today any letters that
+  both lists have there are, even one that the search left unmatched. From
+  `I saw a man who was walking very slowly down the long road` to `I saw abroad`, that pairs the two
+  `a`s, so `abroad` is a conflict of eleven labels. Otherwise it would get the label of `road`, as
+  altered, and the other ten would be lost.
 
 ## Rules that must always hold
 1. Each of my tokens is in exactly one group, or else is listed as unmatched.

@@ -30,7 +30,7 @@ pub fn link_unknowns(edit links: Links, source: Letters, target: Letters, gap: R
   is_source_unknown = source.codes_in(gap.source).all(code => code == unknown)
   is_target_unknown = target.codes_in(gap.target).all(code => code == unknown)
   if not is_source_unknown and not is_target_unknown {
-    return link_edge_unknowns(edit links, source, target, gap)
+    return link_equal_edges(edit links, source, target, gap)
   }
 
   (sources, targets) = (source.tokens_in(gap.source), target.tokens_in(gap.target))
@@ -47,12 +47,17 @@ pub fn link_unknowns(edit links: Links, source: Letters, target: Letters, gap: R
     all = Link { source: covering(sources), target: covering(targets) }
     if min(all.source.size(), all.target.size()) <= max_unknown_group { links.add(all) }
   } else {
-    link_edge_unknowns(edit links, source, target, gap)
+    link_equal_edges(edit links, source, target, gap)
   }
 }
 
-// Runs stop short of the unknown tokens that both lists have at their edges. This pairs those.
-fn link_edge_unknowns(edit links: Links, source: Letters, target: Letters, gap: Region) {
+// Pairs the equal letters that both sides of a gap have right beside a run. That's for the unknown
+// tokens that `known_part` cut from the run.
+//
+// Nothing here keeps them to unknown tokens. They nearly always are, as the searches would have
+// added a known letter to the run. But they leave one out if it would stretch its token over a long
+// passage, and then it's paired here too, though it stays unmatched (see NOTES.md).
+fn link_equal_edges(edit links: Links, source: Letters, target: Letters, gap: Region) {
   claim links.all.starts_with(old links.all)
   claim links.source_size == old links.source_size and links.target_size == old links.target_size
 

@@ -32,6 +32,11 @@ test "Korean words are grouped for the letters that their syllables share" {
   expect outcome(aligned("大学生", "科学家", bert())) == "- / 0"
 }
 
+test "a letter right beside matched text joins its token to a word, even across a long passage" {
+  source = "I saw a man who was walking very slowly down the long road"
+  expect outcome(aligned(source, "I saw abroad")) == "0 1 2+3+4+5+6+7+8+9+10+11+12"
+}
+
 test "a list that was cut short doesn't reach for the other's end" {
   expect described("to able people a .", "to a") == "to=to able=a <people <a <."
   expect described("go . stop .", "go .") == "go=go .=. <stop <."
