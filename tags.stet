@@ -10,6 +10,10 @@ pub data MovedTags {
   misfits: List<Misfit>,
 }
 
+// An entity whose span in the source is `from`, and that's tagged at `to`.
+pub data Entity { kind: Text, from: Span, to: Span }
+
+// The report on an entity that didn't move exactly.
 pub data Misfit {
   // Such as PER.
   kind: Text,
@@ -29,103 +33,141 @@ BadTag is Shown {
   }
 }
 
-// Every entity is placed, and those that didn't move exactly are the misfits.
-type Placed = Misfit
+// What became of the source's entities. One that's tagged but didn't move exactly is in both lists.
+data Placement { tagged: List<Entity>, misfits: List<Misfit> }
 
 pub fn Alignment.move_tags(self, tags: [Text], on_cut: OnCut) -> MovedTags
     fails WrongCount | BadTag {
   claim never panics
-  claim succeeds == (tags.size == @source_size() and entities_in(tags) succeeds)
+  claim succeeds == (tags.size == @source_size() and entity_spans(tags) succeeds)
   claim if succeeds {
     result.tags.size == @target_size()
-      and spell_out(result.tags, @placed(entities_in(tags), on_cut))
-      and result.misfits
-        == @placed(entities_in(tags), on_cut).filter(entity => entity.moved is not :exact(_))
+      and spell_out(result.tags, @place_entities(tags, on_cut).tagged)
+      and result.misfits == @place_entities(tags, on_cut).misfits
+  }
+
+  Placement { tagged, misfits } = @place_entities(tags, on_cut)
+  MovedTags { tags: tags_for(tagged, @target_size()), misfits }
+}
+
+fn Alignment.place_entities(self, tags: [Text], on_cut: OnCut) -> Placement
+    fails WrongCount | BadTag {
+  claim never panics
+  claim succeeds == (tags.size == @source_size() and entity_spans(tags) succeeds)
+  claim if succeeds { are_in_turn(result.tagged) }
+
+  // Each tagged entity is one of the source's, and is where its span moved to.
+  claim if succeeds {
+    every entity in result.tagged {
+      entity_spans(tags).has(entity.from)
+        and is_kind_of(entity.kind, entity.from, tags)
+        and @move_span(entity.from, on_cut).span() == entity.to
+        and 0 <= entity.to.start < entity.to.end <= @target_size()
+    }
+  }
+
+  // An entity is tagged unless it has no span, or an earlier one has taken its first token.
+  claim if succeeds {
+    every from in entity_spans(tags) {
+      is_among(from, result.tagged) == has_room(from, @move_span(from, on_cut), result.tagged)
+    }
+  }
+
+  // That never happens to one that's exact, and so wouldn't be reported.
+  claim if succeeds {
+    every from in entity_spans(tags) {
+      @move_span(from, on_cut) is not :exact(_) or is_among(from, result.tagged)
+    }
+  }
+
+  // The misfits are just the entities that aren't exact, in order, and say what became of them.
+  claim if succeeds {
+    result.misfits.map(misfit => misfit.from)
+      == entity_spans(tags).filter(from => @move_span(from, on_cut) is not :exact(_))
+  }
+
+  claim if succeeds {
+    every misfit in result.misfits {
+      is_kind_of(misfit.kind, misfit.from, tags)
+        and misfit.moved == @move_span(misfit.from, on_cut)
+        and misfit.is_tagged == is_among(misfit.from, result.tagged)
+    }
   }
 
   if tags.size != @source_size() {
     fail WrongCount { labels: tags.size, tokens: @source_size() }
   }
 
-  entities = @placed(entities_in(tags), on_cut)
-  MovedTags {
-    tags: tags_for(entities, @target_size()),
-    misfits: entities.filter(entity => entity.moved is not :exact(_)),
-  }
-}
-
-fn Alignment.placed(self, entities: [(Str, Span)], on_cut: OnCut) -> List<Placed> {
-  proved require are_apart(entities, @source_size())
-  claim never panics
-  claim every entity in result {
-    tagged_span(entity) is none
-      or tagged_span(entity) is some(to) and 0 <= to.start < to.end <= @target_size()
-  }
-
-  claim result.size == entities.size
-  claim every at, entity in result {
-    entity.kind == entities[at].0
-      and entity.from == entities[at].1
-      and entity.moved == @move_span(entity.from, on_cut)
-  }
-
-  // An entity is tagged unless it has no span, or an earlier one has taken its first token.
-  claim every at, entity in result { entity.is_tagged == has_room(entity.moved, result[..at]) }
-
-  // That never happens to one that's exact, and so wouldn't be reported.
-  claim every entity in result { entity.moved is not :exact(_) or entity.is_tagged }
-
-  var placed = List<Placed>(), first_free = 0
-  for at, (kind, from) in entities {
-    invariant every done in placed {
-      tagged_span(done) is none or tagged_span(done) is some(to) and to.end <= first_free
-    }
-
-    invariant first_free == 0
-      or any done in placed { tagged_span(done) is some(to) and to.end == first_free }
+  spans = entity_spans(tags)
+  var tagged = List<Entity>(), misfits = List<Misfit>(), first_free = 0
+  for at, from in spans {
+    invariant every done in tagged { done.to.end <= first_free }
+    invariant first_free == 0 or any done in tagged { done.to.end == first_free }
     invariant first_free == 0
       or (at > 0
         and is_reached(
           @pairing.links.all,
-          Span { start: 0, end: entities[at - 1].1.end },
+          Span { start: 0, end: spans[at - 1].end },
           first_free - 1,
         ))
 
+    // What's claimed above holds of the entities so far.
+    invariant every done in tagged { at > 0 and done.from.start < spans[at - 1].end }
+    invariant every done in misfits { at > 0 and done.from.start < spans[at - 1].end }
+    invariant every done in spans[..at] {
+      is_among(done, tagged) == has_room(done, @move_span(done, on_cut), tagged)
+    }
+
+    invariant every done in spans[..at] {
+      @move_span(done, on_cut) is not :exact(_) or is_among(done, tagged)
+    }
+
+    invariant misfits.map(misfit => misfit.from)
+      == spans[..at].filter(done => @move_span(done, on_cut) is not :exact(_))
+    invariant every done in misfits {
+      done.moved == @move_span(done.from, on_cut) and done.is_tagged == is_among(done.from, tagged)
+    }
+
+    kind = kind_of(tags[from.start])
     moved = @move_span(from, on_cut) catch _ { panic("an entity is made of source tokens") }
     var is_tagged = false
     if moved.span() is some(to) and to.start >= first_free {
+      tagged.push(Entity { kind, from, to })
       (is_tagged, first_free) = (true, to.end)
     }
 
-    placed.push(Placed { kind, from, moved, is_tagged })
+    if moved is not :exact(_) { misfits.push(Misfit { kind, from, moved, is_tagged }) }
   }
 
-  placed
+  Placement { tagged, misfits }
 }
 
-spec fn tagged_span(entity: Placed) -> Span? {
-  if entity.is_tagged { entity.moved.span() } else { none }
+spec fn is_among(from: Span, entities: [Entity]) -> Bool {
+  any entity in entities { entity.from == from }
 }
 
-spec fn has_room(moved: MovedSpan, earlier: [Placed]) -> Bool {
+spec fn has_room(from: Span, moved: MovedSpan, tagged: [Entity]) -> Bool {
   moved.span() is some(to)
-    and not any other in earlier { tagged_span(other) is some(taken) and taken.end > to.start }
+    and not any other in tagged { other.from.start < from.start and other.to.end > to.start }
 }
 
-fn tags_for(entities: [Placed], token_count: Size) -> List<Text> {
-  proved require every at, entity in entities {
-    entity.is_tagged == has_room(entity.moved, entities[..at])
-  }
+spec fn is_kind_of(kind: [u8], from: Span, tags: [Text]) -> Bool {
+  tags.get(from.start) is some(tag) and (is_tag(tag, 'B', kind) or is_tag(tag, 'I', kind))
+}
 
+// No entity is empty, and each ends before the next starts.
+spec fn are_in_turn(entities: [Entity]) -> Bool {
+  every j, entity in entities {
+    entity.to.start < entity.to.end and every i in 0..j { entities[i].to.end <= entity.to.start }
+  }
+}
+
+fn tags_for(entities: [Entity], token_count: Size) -> List<Text> {
+  proved require are_in_turn(entities)
   claim result.size == token_count and spell_out(result, entities)
 
   var tags = List<Text>.filled(token_count, "O")
-  for entity in entities {
-    if entity.is_tagged and entity.moved.span() is some(to) {
-      write_entity(edit tags, entity.kind, to)
-    }
-  }
-
+  for entity in entities { write_entity(edit tags, entity.kind, entity.to) }
   tags
 }
 
@@ -134,15 +176,14 @@ fn write_entity(edit tags: [Text], kind: Str, to: Span) {
   tags[to.start + 1..to.end].fill("I-{kind}")
 }
 
-// Each tagged entity has a B- tag and then I- tags all through its span, and every other tag is O.
-spec fn spell_out(tags: [Text], entities: [Placed]) -> Bool {
+// Each entity has a B- tag and then I- tags all through its span, and every other tag is O.
+spec fn spell_out(tags: [Text], entities: [Entity]) -> Bool {
   every token, tag in tags {
-    (tag == "O" or any entity in entities { tagged_span(entity) is some(to) and to.has(token) })
-      and every entity in entities {
-        if tagged_span(entity) is some(to) and to.has(token) {
-          is_tag(tag, if token == to.start { 'B' } else { 'I' }, entity.kind)
-        }
+    (tag == "O" or any entity in entities { entity.to.has(token) }) and every entity in entities {
+      if entity.to.has(token) {
+        is_tag(tag, if token == entity.to.start { 'B' } else { 'I' }, entity.kind)
       }
+    }
   }
 }
 
@@ -152,13 +193,14 @@ spec fn is_good_tag(tag: [u8]) -> Bool {
   tag == ['O'] or (tag.size > 2 and (tag[0] == 'B' or tag[0] == 'I') and tag[1] == '-')
 }
 
-spec fn are_apart(entities: [(Str, Span)], token_count: Int) -> Bool {
-  (every entity in entities { 0 <= entity.1.start < entity.1.end <= token_count })
-    and every at in 1..entities.size { entities[at - 1].1.end <= entities[at].1.start }
+spec fn are_apart(spans: [Span], token_count: Int) -> Bool {
+  (every from in spans { 0 <= from.start < from.end <= token_count }) and every j, later in spans {
+    every i in 0..j { spans[i].end <= later.start }
+  }
 }
 
 // An I- tag that has nothing of its kind to continue begins an entity, as it does in IOB1.
-fn entities_in(tags: [Text]) -> List<(Str, Span)> {
+fn entity_spans(tags: [Text]) -> List<Span> {
   claim succeeds == every tag in tags { is_good_tag(tag) }
   claim if fails BadTag(bad) {
     bad.token < tags.size and bad.tag == tags[bad.token] and not is_good_tag(bad.tag)
@@ -168,27 +210,28 @@ fn entities_in(tags: [Text]) -> List<(Str, Span)> {
 
   // No tag is skipped.
   claim if succeeds {
-    every token, tag in tags {
-      (tag == "O") == not result.any(entity => entity.1.has(token))
-    }
+    every token, tag in tags { (tag == "O") == not result.any(from => from.has(token)) }
   }
 
-  var entities = List<(Str, Span)>()
+  var spans = List<Span>()
   for token, tag in tags {
     if tag == "O" { continue }
-    (role, rest) = tag.cut('-')
-    kind = rest else ""
-    if kind.is_empty() or (role != "B" and role != "I") { fail BadTag { token, tag } }
+    if tag.size <= 2 or not (tag.starts_with("B-") or tag.starts_with("I-")) {
+      fail BadTag { token, tag }
+    }
 
-    if role == "I"
-        and edit entities.last() is some(last)
-        and last.0 == kind
-        and last.1.end == token {
-      last.1.end += 1
+    if tag.starts_with("I-")
+        and edit spans.last() is some(last)
+        and last.end == token
+        and kind_of(tags[last.start]) == kind_of(tag) {
+      last.end += 1
     } else {
-      entities.push((kind, single(token)))
+      spans.push(single(token))
     }
   }
 
-  entities
+  spans
 }
+
+// What comes after a tag's B- or I-.
+fn kind_of(tag: Str) -> Str { tag[2..] }

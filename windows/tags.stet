@@ -18,64 +18,22 @@ pub data WindowTags {
   clipped: List<Entity>,
 }
 
-// An entity whose span in the document is `from`.
-pub data Entity { kind: Text, from: Span, to: Span }
-
 // A clipped entity is tagged as far as the passage has it, unless `on_cut` is `:refuse`.
 pub fn WindowAlignment.tags_to_windows(self, tags: [Text], on_cut: OnCut) -> TagsInWindows
     fails WrongCount | BadTag {
   claim never panics
-  claim succeeds == (tags.size == @joined.source_size() and entities_in(tags) succeeds)
+  claim succeeds == (tags.size == @joined.source_size() and entity_spans(tags) succeeds)
   claim if succeeds { result.misfits == @joined.move_tags(tags, on_cut).misfits }
   claim if succeeds {
-    are_given_out(
-      result,
-      tagged_entities(@joined.placed(entities_in(tags), on_cut)),
-      @passages,
-      on_cut,
-    )
+    are_given_out(result, @joined.place_entities(tags, on_cut).tagged, @passages, on_cut)
   }
 
-  if tags.size != @joined.source_size() {
-    fail WrongCount { labels: tags.size, tokens: @joined.source_size() }
-  }
-
-  placed = @joined.placed(entities_in(tags), on_cut)
-  tagged = tagged_entities(placed)
+  Placement { tagged, misfits } = @joined.place_entities(tags, on_cut)
   TagsInWindows {
     windows: @passages.map(passage => window_tags(tagged, passage, on_cut)),
-    misfits: placed.filter(entity => entity.moved is not :exact(_)),
+    misfits,
     never_whole: whole_in_none(tagged, @passages),
   }
-}
-
-fn tagged_entities(placed: [Placed]) -> List<Entity> {
-  proved require every at, entity in placed {
-    entity.is_tagged == has_room(entity.moved, placed[..at])
-  }
-
-  proved require every entity in placed {
-    if tagged_span(entity) is some(to) { to.start < to.end }
-  }
-
-  claim never panics
-  claim are_in_turn(result)
-  claim every entity in result {
-    any other in placed { is_entity_of(entity, other) }
-  }
-
-  claim every other in placed {
-    not other.is_tagged or any entity in result { is_entity_of(entity, other) }
-  }
-
-  var tagged = List<Entity>()
-  for entity in placed {
-    if entity.is_tagged and entity.moved.span() is some(to) {
-      tagged.push(Entity { kind: entity.kind, from: entity.from, to })
-    }
-  }
-
-  tagged
 }
 
 fn whole_in_none(entities: [Entity], placed: [Passage]) -> List<Entity> {
@@ -110,17 +68,6 @@ fn window_tags(entities: [Entity], passage: Passage, on_cut: OnCut) -> WindowTag
   }
 
   WindowTags { tags, clipped }
-}
-
-// No entity is empty, and each ends before the next starts.
-spec fn are_in_turn(entities: [Entity]) -> Bool {
-  every j, entity in entities {
-    entity.to.start < entity.to.end and every i in 0..j { entities[i].to.end <= entity.to.start }
-  }
-}
-
-spec fn is_entity_of(entity: Entity, placed: Placed) -> Bool {
-  entity.kind == placed.kind and entity.from == placed.from and tagged_span(placed) == entity.to
 }
 
 spec fn are_given_out(
@@ -210,7 +157,7 @@ pub fn WindowAlignment.tags_from_windows(self, tags: [List<Text>], on_cut: OnCut
 
   // This comes before the merge, so that a bad tag fails even if it would be overruled.
   for window, passage in @passages {
-    _ = entities_in(tags[window][passage.in_window.start..passage.in_window.end]) catch bad {
+    _ = entity_spans(tags[window][passage.in_window.start..passage.in_window.end]) catch bad {
       token = passage.in_window.start + bad.token
       fail BadWindow { window, fault: :bad_tag(BadTag { ..bad, token }) }
     }
