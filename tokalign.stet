@@ -12,7 +12,7 @@ import ./core/letters {
 }
 import ./core/links { Link, Links, are_linked, are_tied, is_bound, is_clean_cut, reaches }
 import ./core/pairing { Pairing, is_altered, is_matched, pair_tokens }
-import ./core/passages { are_laid_out, fits, most_central, windows_with, wins }
+import ./core/passages as layout { are_laid_out, fits, most_central, windows_with, wins }
 import ./core/rules
 import ./core/runs { Run }
 import ./core/span { Side, is_within, overlaps, shifted, single }
@@ -36,7 +36,7 @@ pub type Markup = rules.Markup
 pub type Encoding = encodings.Encoding
 
 // Where a window's passage is, both `in_window` and `in_joined`, and the `window_size` in tokens.
-pub type Passage = passages.Passage
+pub type Passage = layout.Passage
 
 pub type Alignment {
   pairing: Pairing,

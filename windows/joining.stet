@@ -72,10 +72,10 @@ pub fn align_windows(
     identical(result.joined, align(document, result.joined_tokens, ignoring))
   }
 
-  (joined_tokens, placed) = join_passages(windows)
+  (joined_tokens, passages) = join_passages(windows)
   joined = align(document, joined_tokens, ignoring)
   back = joined.flipped()
-  WindowAlignment { joined_tokens, joined, back, passages: placed }
+  WindowAlignment { joined_tokens, joined, back, passages }
 }
 
 fn join_passages(windows: [Window]) -> (List<Text>, List<Passage>) fails BadWindow {
@@ -86,23 +86,23 @@ fn join_passages(windows: [Window]) -> (List<Text>, List<Passage>) fails BadWind
     are_joined(windows, result.0, result.1) and are_laid_out(result.1, result.0.size)
   }
 
-  var tokens = List<Text>(), placed = List<Passage>()
+  var tokens = List<Text>(), passages = List<Passage>()
   for at, window in windows {
-    invariant are_laid_out(placed, tokens.size) and are_joined(windows[..at], tokens, placed)
+    invariant are_laid_out(passages, tokens.size) and are_joined(windows[..at], tokens, passages)
 
-    before = tokens[placed.last().map(last => last.in_joined.start) else 0..]
+    before = tokens[passages.last().map(last => last.in_joined.start) else 0..]
     if window.fault_after(before) is some(fault) { fail BadWindow { window: at, fault } }
 
     start = tokens.size - window.overlap
     tokens.extend(window.tokens[window.passage.start + window.overlap..window.passage.end])
-    placed.push(Passage {
+    passages.push(Passage {
       window_size: window.tokens.size,
       in_window: window.passage,
       in_joined: Span { start, end: tokens.size },
     })
   }
 
-  (tokens, placed)
+  (tokens, passages)
 }
 
 // What's wrong with the window, given the passage before its own. For the first, that's empty.
@@ -137,19 +137,19 @@ spec fn is_first_bad_window(windows: [Window], at: Int) -> Bool {
 
 // Each passage is in the list, and starts its overlap before the end of the last. That's all it
 // has.
-spec fn are_joined(windows: [Window], tokens: [Text], placed: [Passage]) -> Bool {
-  placed.size == windows.size
-    and tokens.size == end_before(placed, placed.size)
-    and every at, passage in placed {
+spec fn are_joined(windows: [Window], tokens: [Text], passages: [Passage]) -> Bool {
+  passages.size == windows.size
+    and tokens.size == end_before(passages, passages.size)
+    and every at, passage in passages {
       passage.window_size == windows[at].tokens.size
         and passage.in_window == windows[at].passage
-        and passage.in_joined.start == end_before(placed, at) - windows[at].overlap
+        and passage.in_joined.start == end_before(passages, at) - windows[at].overlap
         and fits(passage, tokens.size)
         and tokens[passage.in_joined.start..passage.in_joined.end]
           == windows[at].tokens[passage.in_window.start..passage.in_window.end]
     }
 }
 
-spec fn end_before(placed: [Passage], at: Int) -> Int {
-  if placed.get(at - 1) is some(last) { last.in_joined.end } else { 0 }
+spec fn end_before(passages: [Passage], at: Int) -> Int {
+  if passages.get(at - 1) is some(last) { last.in_joined.end } else { 0 }
 }

@@ -102,14 +102,14 @@ fn WindowAlignment.votes_on<L: Copy>(
   votes
 }
 
-spec fn have_right_counts<L>(labels: [List<L>], placed: [Passage]) -> Bool {
-  labels.size == placed.size
-    and every window, passage in placed { labels[window].size == passage.window_size }
+spec fn have_right_counts<L>(labels: [List<L>], passages: [Passage]) -> Bool {
+  labels.size == passages.size
+    and every window, passage in passages { labels[window].size == passage.window_size }
 }
 
 // The window's label for a token of the joined list, if its passage has that token.
-spec fn label_in<L: Copy>(window: Int, token: Int, labels: [List<L>], placed: [Passage]) -> L? {
-  passage = try placed.get(window)
+spec fn label_in<L: Copy>(window: Int, token: Int, labels: [List<L>], passages: [Passage]) -> L? {
+  passage = try passages.get(window)
   if not passage.in_joined.has(token) { return none }
   (try labels.get(window)).get(passage.in_window.start + token - passage.in_joined.start)
 }
@@ -118,11 +118,11 @@ spec fn is_most_central<L: Copy>(
   label: L,
   token: Int,
   labels: [List<L>],
-  placed: [Passage],
+  passages: [Passage],
 ) -> Bool {
-  any window in 0..placed.size {
-    wins(window, token, placed)
-      and label_in(window, token, labels, placed) is some(own)
+  any window in 0..passages.size {
+    wins(window, token, passages)
+      and label_in(window, token, labels, passages) is some(own)
       and identical(own, label)
   }
 }
@@ -131,24 +131,24 @@ spec fn is_true_vote<L: Copy>(
   vote: Vote<L>,
   token: Int,
   labels: [List<L>],
-  placed: [Passage],
+  passages: [Passage],
 ) -> Bool {
-  label_in(vote.window, token, labels, placed) is some(label)
+  label_in(vote.window, token, labels, passages) is some(label)
     and identical(label, vote.label)
-    and vote.token - placed[vote.window].in_window.start
-      == token - placed[vote.window].in_joined.start
+    and vote.token - passages[vote.window].in_window.start
+      == token - passages[vote.window].in_joined.start
 }
 
 // The votes are those of all the token's windows, and they do differ.
 spec fn is_true_report<L: Copy + Equal>(
   found: Disagreement<L>,
   labels: [List<L>],
-  placed: [Passage],
+  passages: [Passage],
 ) -> Bool {
-  wins(found.winner, found.token, placed)
+  wins(found.winner, found.token, passages)
     and (any vote in found.votes { vote.label != found.votes[0].label })
-    and (every vote in found.votes { is_true_vote(vote, found.token, labels, placed) })
-    and every window, passage in placed {
+    and (every vote in found.votes { is_true_vote(vote, found.token, labels, passages) })
+    and every window, passage in passages {
       not passage.in_joined.has(found.token) or any vote in found.votes { vote.window == window }
     }
 }
@@ -158,11 +158,11 @@ spec fn are_all_told<L: Copy + Equal>(
   told: [Disagreement<L>],
   merged: [L],
   labels: [List<L>],
-  placed: [Passage],
+  passages: [Passage],
 ) -> Bool {
   every token, taken in merged {
-    (any found in told { found.token == token }) or every window in 0..placed.size {
-      if label_in(window, token, labels, placed) is some(own) { own == taken }
+    (any found in told { found.token == token }) or every window in 0..passages.size {
+      if label_in(window, token, labels, passages) is some(own) { own == taken }
     }
   }
 }

@@ -36,14 +36,14 @@ pub fn WindowAlignment.tags_to_windows(self, tags: [Text], on_cut: OnCut) -> Tag
   }
 }
 
-fn whole_in_none(entities: [Entity], placed: [Passage]) -> List<Entity> {
-  proved require passages.are_in_order(placed)
+fn whole_in_none(entities: [Entity], passages: [Passage]) -> List<Entity> {
+  proved require layout.are_in_order(passages)
   claim never panics
-  claim are_never_whole(result, entities, placed)
+  claim are_never_whole(result, entities, passages)
 
   var found = List<Entity>()
   for entity in entities {
-    if windows_with(placed, entity.to) is none { found.push(entity) }
+    if windows_with(passages, entity.to) is none { found.push(entity) }
   }
 
   found
@@ -73,20 +73,20 @@ fn window_tags(entities: [Entity], passage: Passage, on_cut: OnCut) -> WindowTag
 spec fn are_given_out(
   got: TagsInWindows,
   entities: [Entity],
-  placed: [Passage],
+  passages: [Passage],
   on_cut: OnCut,
 ) -> Bool {
-  got.windows.size == placed.size
+  got.windows.size == passages.size
     and (every window, own in got.windows {
-      are_tagged(own.tags, entities, placed[window], on_cut)
-        and are_clipped(own.clipped, entities, placed[window])
+      are_tagged(own.tags, entities, passages[window], on_cut)
+        and are_clipped(own.clipped, entities, passages[window])
     })
-    and are_never_whole(got.never_whole, entities, placed)
+    and are_never_whole(got.never_whole, entities, passages)
 }
 
-spec fn are_never_whole(found: [Entity], entities: [Entity], placed: [Passage]) -> Bool {
+spec fn are_never_whole(found: [Entity], entities: [Entity], passages: [Passage]) -> Bool {
   (every entity in found { entities.has(entity) }) and every entity in entities {
-    found.has(entity) == not any passage in placed { is_within(entity.to, passage.in_joined) }
+    found.has(entity) == not any passage in passages { is_within(entity.to, passage.in_joined) }
   }
 }
 
