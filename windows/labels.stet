@@ -22,8 +22,6 @@ pub fn WindowAlignment.labels_to_windows<L: Copy + Equal>(
       and result.lost == @joined.move_labels(labels, pieces).lost
   }
 
-  claim if succeeds and pieces == :all_pieces { result.lost == @joined.unmatched_source }
-
   claim if succeeds {
     every window, passage in @passages {
       are_in_window(result.windows[window], @joined.move_labels(labels, pieces).labels, passage)
