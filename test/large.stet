@@ -3,6 +3,7 @@
 
 import random
 import tokalign { Alignment, Markup, Rules, Span, align }
+import ../tests/lists { positions }
 
 const word_count = 200_000
 
@@ -94,7 +95,7 @@ fn check_bytes() {
     List.filled_by(word_count / 3, at => "{Char.of(u32(0xac00 + at * at % 11_171)) else '?'}")
   bytes = syllables.join("").bytes.map(byte => "<0x{byte.hex(2)}>")
   rules = Rules { source: Markup.sentence_piece(), target: Markup.sentence_piece() }
-  labels = List.filled_by(bytes.size, token => token)
+  labels = positions(0, bytes.size)
   moved = align(bytes, bytes + ["7"], rules).move_labels(labels)
   if not labels.all(token => moved.labels[token] == :exact(token)) {
     fail Mismatch { name: "bytes" }
@@ -106,15 +107,14 @@ fn check_bytes() {
 fn check_unknowns(words: Size, lost: Size) {
   known = ["a"] + List<Text>.filled(words, "東京") + ["b"]
   unknown = ["a"] + List<Text>.filled(word_count / 2, "[UNK]") + ["b"]
-  moved =
-    timed("unknown tokens", known, unknown).move_labels(List.filled_by(known.size, token => token))
+  moved = timed("unknown tokens", known, unknown).move_labels(positions(0, known.size))
   if moved.lost.size != lost { fail Mismatch { name: "unknown tokens" } }
 }
 
 // Of a book's labels, `kept` have to reach a first piece. The rest are lost.
 fn check_first_pieces(name: Str, source: [Text], target: [Text], kept: Size) {
   alignment = align(source, target, Rules { target: Markup.word_piece() })
-  labels = List.filled_by(source.size, token => token)
+  labels = positions(0, source.size)
   start = Clock.monotonic()
   moved = alignment.move_labels(labels, :first_pieces)
   Console.print("{name}: first pieces labelled in {(Clock.monotonic() - start).ms()} ms")

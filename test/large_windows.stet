@@ -2,6 +2,7 @@
 // every entity, for each window would take many minutes on these.
 
 import tokalign { Markup, MovedLabel, Rules, Span, Window, WindowAlignment, align_windows }
+import ../tests/lists { positions }
 
 const word_count = 200_000
 
@@ -31,7 +32,7 @@ fn check(name: Str, document: [Text], windows: [Window]) {
   alignment = align_windows(document, windows, Rules { target: Markup.word_piece() })
   aligned = Clock.monotonic()
 
-  labels = List.filled_by(document.size, token => token)
+  labels = positions(0, document.size)
   predicted =
     alignment.labels_to_windows(labels).windows.map(own => own.map(moved => moved.label() else -1))
   back = alignment.labels_from_windows(predicted)

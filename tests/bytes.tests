@@ -1,5 +1,6 @@
 import tokalign { Group, Markup, MovedLabel, OnCut, Rules, align }
 import ./helpers { aligned, described, span, tokens }
+import ./lists { positions }
 import ./tokenizers { alphabet }
 
 fn gpt2() -> Rules { Rules { target: Markup.byte_level(), ignore_accents: false } }
@@ -68,7 +69,7 @@ test "bytes are paired all through a long text that differs somewhere" {
   syllables = List.filled_by(200, at => Char.of(u32(0xac01 + 28 * at)) else '?')
   pieces = syllables.flat_map(char => "{char}".bytes.map(byte => "<0x{byte.hex(2)}>"))
   rules = Rules { source: Markup.sentence_piece(), target: Markup.sentence_piece() }
-  labels = List.filled_by(pieces.size, token => token)
+  labels = positions(0, pieces.size)
   moved = align(pieces, pieces + ["7"], rules).move_labels(labels)
   expect moved.misfits() == [pieces.size]
 }

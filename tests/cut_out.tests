@@ -1,7 +1,8 @@
 // Lists that lack whole tokens, where the tokens are much alike.
 
 import random { Rng }
-import ./helpers { either_way, numbers, outcome, positions, span, tokens }
+import ./helpers { either_way, numbers, outcome, span, tokens }
+import ./lists { positions }
 
 test "a file name that's cut out isn't grouped with the next" {
   folder = "projects/tokenizers/transformers/documentation/english/".repeat(each(1, 5))

@@ -2,7 +2,8 @@
 
 import random { Rng }
 import tokalign { Span }
-import ./helpers { either_way, outcome, positions, span, tokens }
+import ./helpers { either_way, outcome, span, tokens }
+import ./lists { positions }
 
 fn labelled(source: Str, target: Str) -> Text {
   outcome(either_way(tokens(source), tokens(target)))

@@ -1,5 +1,6 @@
 import tokalign { Alignment, Markup, MovedLabel, Rules, WrongCount, align }
 import ./helpers { Piece, aligned, bert, cut_up }
+import ./lists { positions }
 
 fn anna() -> Alignment {
   aligned("Anna likes Washington", "[CLS] an ##na likes wash ##ing ##ton [SEP]", bert())
@@ -84,7 +85,7 @@ test "between any two lists, a label goes to one first piece or is listed as los
 ) {
   forth = align(cut_up(first), cut_up(second))
   for alignment in [forth.flipped(), forth] {
-    labels = List.filled_by(alignment.source_size(), token => token)
+    labels = positions(0, alignment.source_size())
     moved = alignment.move_labels(labels, :first_pieces)
     for label in labels {
       expect moved.labels.count(got => carries(got, label)) + moved.lost.count(it => it == label)

@@ -1,4 +1,5 @@
 import tokalign { Alignment, Markup, Rules, Span, align }
+import ./lists { positions }
 
 pub fn tokens(words: Str) -> List<Text> { words.words().map(word => copy word) }
 
@@ -60,10 +61,6 @@ pub fn two_cuts(text: [Shared]) -> (List<Text>, List<Text>) {
   }
 
   (source, target)
-}
-
-pub fn positions(start: Int, end: Int) -> List<Int> {
-  List.filled_by(end - start, at => start + at)
 }
 
 // The target has WordPiece markup. A test that calls this is also run with the lists swapped.

@@ -1,5 +1,6 @@
 import tokalign { WrongCount, align }
 import ./helpers { Piece, Shared, aligned, bert, cut_up, tokens, two_cuts }
+import ./lists { positions }
 
 test "each piece of a word gets the word's label" {
   moved = aligned("Don't go", "[CLS] don ##' ##t go", bert()).move_labels(tokens("AUX VERB"))
@@ -41,13 +42,11 @@ test "there has to be a label for each source token" {
   expect aligned("a b", "ab").move_labels([1, 2, 3]) fails WrongCount { labels: 3, tokens: 2 }
 }
 
-fn numbered(list: [Text]) -> List<Int> { List.filled_by(list.size, token => token) }
-
 test "in one text, a token gets the labels of its characters" (text: List<Shared>) {
   (source, target) = two_cuts(text)
-  char_labels = numbered(source).flat_map(token => List.filled(source[token].size, token))
+  char_labels = positions(0, source.size).flat_map(token => List.filled(source[token].size, token))
   var at = 0
-  for token, moved in align(source, target).move_labels(numbered(source)).labels {
+  for token, moved in align(source, target).move_labels(positions(0, source.size)).labels {
     var expected = copy char_labels[at..][..target[token].size]
     expected.dedup()
     expect moved == if expected.size == 1 { :exact(expected[0]) } else { :conflict(expected) }
@@ -60,8 +59,8 @@ test "between any two lists, a label either arrives or is listed as lost" (
   second: List<Piece>,
 ) {
   source = cut_up(first)
-  moved = align(source, cut_up(second)).move_labels(numbered(source))
-  for label in numbered(source) {
+  moved = align(source, cut_up(second)).move_labels(positions(0, source.size))
+  for label in positions(0, source.size) {
     has_arrived =
       moved.labels.any(got => got.label() == label or (got is :conflict(all) and all.has(label)))
     expect has_arrived != moved.lost.has(label)

@@ -4,6 +4,7 @@
 import random
 import tokalign { Group, MovedLabel, MovedLabels, MovedSpan, OnCut, Rules, Span, align }
 import ./helpers { every_span, span }
+import ./lists { positions }
 import ./tokenizers { Byte, Tokenized, Tokenizer, draft, plain_form, spelled }
 
 fn share_a_letter(a: Byte, b: Byte) -> Bool {
@@ -86,11 +87,11 @@ fn expected_first_pieces(sharing: [(Int, Int)], sources: Size, targets: Size) ->
     if is_later { MovedLabel<Int>.continued } else { expected_label(sharing, token) }
   })
 
-  lost = List<Size>.filled_by(sources, source => source).filter(source => {
+  lost = positions(0, sources).filter(source => {
     sharing.all(pair => pair.0 != source or labels[pair.1] == :continued)
   })
 
-  MovedLabels { labels, lost }
+  MovedLabels { labels, lost: lost.map(source => Size(source)) }
 }
 
 fn expected_span(sharing: [(Int, Int)], from: Span, on_cut: OnCut) -> MovedSpan {
@@ -111,7 +112,7 @@ fn expect_model(source: Tokenized, target: Tokenized, rules: Rules) {
   expect alignment.groups == expected_groups(pairs(source, target, share_a_letter))
 
   sharing = pairs(source, target, share_text)
-  labels = List.filled_by(source.tokens.size, token => token)
+  labels = positions(0, source.tokens.size)
   expect alignment.move_labels(labels).labels
     == List.filled_by(target.tokens.size, token => expected_label(sharing, token))
   expect alignment.move_labels(labels, :first_pieces)

@@ -1,7 +1,8 @@
 // Ordinary prose with words masked or left out, in which some phrases come up twice.
 
 import random { Rng }
-import ./helpers { either_way, numbers, outcome, positions, span, tokens }
+import ./helpers { either_way, numbers, outcome, span, tokens }
+import ./lists { positions }
 
 const clauses = """
   or the modifications to produce it from the Program , in the form of source code under the terms of

@@ -2,7 +2,8 @@
 
 import random { Rng }
 import tokalign { Span, align }
-import ./helpers { either_way, numbers, outcome, positions, span, tokens }
+import ./helpers { either_way, numbers, outcome, span, tokens }
+import ./lists { positions }
 
 const log_lines: List<Text> = [
   "INFO request served from the cache in time .",
@@ -40,7 +41,7 @@ fn repetitive(edit rng: Rng) -> List<Text> {
 // The short list's tokens, each as the long list's token that it alone is grouped with.
 fn places_in(long: [Text], short: [Text], is_long_first: Bool) -> List<Int> {
   alignment = if is_long_first { align(long, short) } else { align(short, long).flipped() }
-  labels = alignment.move_labels(List.filled_by(long.size, token => token)).labels
+  labels = alignment.move_labels(positions(0, long.size)).labels
   labels.map(moved => if moved is :exact(token) { token } else { -1 })
 }
 
@@ -51,8 +52,7 @@ test "any excerpt is found in one piece, at the first place where it is" (seed: 
   excerpt = text[rng.below(text.size - 400)..][..=rng.below(400)]
   var first = 0
   while not text[first..].starts_with(excerpt) { first += 1 }
-  expect places_in(text, excerpt, each(true, false))
-    == List.filled_by(excerpt.size, at => first + at)
+  expect places_in(text, excerpt, each(true, false)) == positions(first, first + excerpt.size)
 }
 
 test "if any one passage is cut out, all that's left is matched" (seed: u64) {
@@ -86,7 +86,7 @@ test "between any cuts in a log or a table, each token keeps its own place" (see
   for _ in 0..4 {
     next += rng.below(300)
     middles.push(kept.size + 200)
-    kept.append(List.filled_by(400, at => next + at))
+    kept.append(positions(next, next + 400))
     next += 400
   }
 

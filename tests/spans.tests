@@ -1,5 +1,6 @@
 import tokalign { BadSpan, MovedSpan, OnCut, Rules, Span, align }
 import ./helpers { Piece, Shared, aligned, bert, cut_up, joined, span, two_cuts }
+import ./lists { positions }
 
 test "a span that ends at edges of both lists is exact, whatever was chosen" {
   alignment = aligned("See New York's", "[CLS] see new york ##' ##s [SEP]", bert())
@@ -56,7 +57,7 @@ fn offset(list: [Text], token: Int) -> Int { list[..token].sum(text => text.size
 // Moves a span between two cuts of the same text, by counting characters.
 fn by_offsets(source: [Text], target: [Text], from: Span, on_cut: OnCut) -> MovedSpan {
   (low, high) = (offset(source, from.start), offset(source, from.end))
-  indexes = List.filled_by(target.size, token => token)
+  indexes = positions(0, target.size)
   touched =
     indexes.filter(token => offset(target, token) < high and offset(target, token + 1) > low)
   within =
