@@ -1,5 +1,5 @@
 import tokalign { Group, Markup, MovedLabel, OnCut, Rules, align }
-import ./helpers { aligned, described, span, tokens }
+import ./helpers { aligned, both_sides, described, span, tokens }
 import ./lists { positions }
 import ./tokenizers { alphabet }
 
@@ -30,7 +30,7 @@ test "tokens that share a character are in one group" {
 }
 
 test "a span that ends inside the target's piece of a character is never exact" {
-  rules = Rules { source: Markup.byte_level(), target: Markup.byte_level() }
+  rules = both_sides(Markup.byte_level())
   alignment = aligned("ðŁĺ Ģ", "ðŁ ĺĢ", rules)
   expect alignment.move_span(each(span(0, 1), span(1, 2)), :refuse) == :refused
   expect alignment.move_span(span(0, 2), :refuse) == :exact(span(0, 2))
@@ -68,7 +68,7 @@ test "the bytes of a character that's only partly matched aren't paired" {
 test "bytes are paired all through a long text that differs somewhere" {
   syllables = List.filled_by(200, at => Char.of(u32(0xac01 + 28 * at)) else '?')
   pieces = syllables.flat_map(char => "{char}".bytes.map(byte => "<0x{byte.hex(2)}>"))
-  rules = Rules { source: Markup.sentence_piece(), target: Markup.sentence_piece() }
+  rules = both_sides(Markup.sentence_piece())
   labels = positions(0, pieces.size)
   moved = align(pieces, pieces + ["7"], rules).move_labels(labels)
   expect moved.misfits() == [pieces.size]

@@ -1,5 +1,5 @@
-import tokalign { Alignment, Markup, MovedLabel, Rules, WrongCount, align }
-import ./helpers { Piece, aligned, bert, cut_up }
+import tokalign { Alignment, Markup, Rules, WrongCount, align }
+import ./helpers { Piece, aligned, bert, both_sides, carries, cut_up }
 import ./lists { positions }
 
 fn anna() -> Alignment {
@@ -57,7 +57,7 @@ test "a word that has only later pieces is lost, in order among the unmatched on
 }
 
 test "a token that's the first to have its words is labelled, even in the middle of a group" {
-  rules = Rules { source: Markup.byte_level(), target: Markup.byte_level() }
+  rules = both_sides(Markup.byte_level())
   alignment = aligned("Ã ©", "Ã ©", rules)
   expect alignment.groups.size == 1
   expect alignment.move_labels([1, 2], :first_pieces).labels == [:exact(1), :exact(2)]
@@ -73,10 +73,6 @@ test "of unknown tokens that stand for the same words, the first gets all their 
 test "an empty list has no first pieces" {
   expect aligned("a b", "").move_labels([1, 2], :first_pieces).lost == [0, 1]
   expect aligned("", "a").move_labels(List<Int>(), :first_pieces).labels == [:unmatched]
-}
-
-fn carries(moved: MovedLabel<Int>, label: Int) -> Bool {
-  moved.label() == label or (moved is :conflict(all) and all.has(label))
 }
 
 test "between any two lists, a label goes to one first piece or is listed as lost" (

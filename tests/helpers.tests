@@ -1,4 +1,4 @@
-import tokalign { Alignment, Markup, Rules, Span, align }
+import tokalign { Alignment, Markup, MovedLabel, Rules, Span, align }
 import ./lists { positions }
 
 pub fn tokens(words: Str) -> List<Text> { words.words().map(word => copy word) }
@@ -15,6 +15,10 @@ pub fn every_span(size: Size) -> List<Span> {
 }
 
 pub fn bert() -> Rules { Rules { target: Markup.word_piece() } }
+
+pub fn both_sides(markup: Markup) -> Rules { Rules { source: markup, target: markup } }
+
+pub fn bert_to_bert() -> Rules { both_sides(Markup.word_piece()) }
 
 pub fn aligned(source: Str, target: Str, rules: Rules = Rules {}) -> Alignment {
   align(tokens(source), tokens(target), rules)
@@ -86,3 +90,8 @@ pub fn outcome(alignment: Alignment) -> Text {
 }
 
 pub fn numbers(list: [Int]) -> Text { list.map(number => "{number}").join(" ") }
+
+// Whether the token got this label, alone or in a conflict.
+pub fn carries(moved: MovedLabel<Int>, label: Int) -> Bool {
+  moved.label() == label or (moved is :conflict(all) and all.has(label))
+}

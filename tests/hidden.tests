@@ -2,8 +2,8 @@
 // the word that each token really came from.
 
 import random { Rng }
-import tokalign { Alignment, Markup, Rules, align }
-import ./helpers { span }
+import tokalign { Alignment, align }
+import ./helpers { bert_to_bert, span }
 
 const strange = '東'
 
@@ -54,8 +54,7 @@ fn two_cuts(seed: u64, first: Hides, second: Hides) -> (Cut, Cut, Alignment) {
   var rng = random.new(seed)
   words = words_with_strangers(edit rng, rng.below(6))
   (source, target) = (first.cut(words), second.cut(words))
-  rules = Rules { source: Markup.word_piece(), target: Markup.word_piece() }
-  (source, target, align(source.tokens, target.tokens, rules))
+  (source, target, align(source.tokens, target.tokens, bert_to_bert()))
 }
 
 test "a word's label and span go to its own tokens, and to no other word's unannounced" (

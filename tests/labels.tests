@@ -1,5 +1,5 @@
 import tokalign { WrongCount, align }
-import ./helpers { Piece, Shared, aligned, bert, cut_up, tokens, two_cuts }
+import ./helpers { Piece, Shared, aligned, bert, carries, cut_up, tokens, two_cuts }
 import ./lists { positions }
 
 test "each piece of a word gets the word's label" {
@@ -61,8 +61,7 @@ test "between any two lists, a label either arrives or is listed as lost" (
   source = cut_up(first)
   moved = align(source, cut_up(second)).move_labels(positions(0, source.size))
   for label in positions(0, source.size) {
-    has_arrived =
-      moved.labels.any(got => got.label() == label or (got is :conflict(all) and all.has(label)))
+    has_arrived = moved.labels.any(got => carries(got, label))
     expect has_arrived != moved.lost.has(label)
   }
 }

@@ -1,8 +1,8 @@
 // Texts that are too long for the table, and so are pinned at anchors first.
 
 import random
-import tokalign { Alignment, Group, Markup, Rules, align }
-import ./helpers { bert, joined, span, tokens }
+import tokalign { Alignment, Group, align }
+import ./helpers { bert, bert_to_bert, joined, span, tokens }
 
 // Words from a small stock, so that words and short phrases often come up again.
 fn prose(seed: u8, size: Size) -> List<Text> {
@@ -107,8 +107,8 @@ test "the few letters that two texts share are matched, however far apart they a
   if kinds.all(kind => kind == :unknowns) { return }
   source = marks_apart(edit rng, marks, kinds[0], "東")
   target = marks_apart(edit rng, marks, kinds[1], "ж")
-  rules = Rules { source: Markup.word_piece(), target: Markup.word_piece() }
-  expect align(source, target, rules).groups.count(group => stock.has(source[group.source.start]))
+  expect align(source, target, bert_to_bert()).groups
+      .count(group => stock.has(source[group.source.start]))
     == marks.size
 }
 

@@ -1,5 +1,5 @@
 import tokalign { Group, Markup, Rules, align }
-import ./helpers { aligned, bert, described, outcome, span, tokens }
+import ./helpers { aligned, bert, bert_to_bert, both_sides, described, outcome, span, tokens }
 
 test "an unknown token stands for what the other list has in its place" {
   expect described("I ♥ junk", "i [UNK] junk", bert()) == "I=i ♥=[UNK] junk=junk"
@@ -86,25 +86,22 @@ test "one also stands for the other list's unknown tokens, and whatever is aroun
 }
 
 test "those that both lists have beside matched text are paired as far as they go" {
-  both = Rules { source: Markup.word_piece(), target: Markup.word_piece() }
-  expect described("a [UNK] b [UNK] c", "[UNK] b [UNK]", both)
+  expect described("a [UNK] b [UNK] c", "[UNK] b [UNK]", bert_to_bert())
     == "[UNK]=[UNK] b=b [UNK]=[UNK] <a <c"
-  expect described("a [UNK] 7 [UNK] [UNK] b", "a [UNK] 8 [UNK] b", both)
+  expect described("a [UNK] 7 [UNK] [UNK] b", "a [UNK] 8 [UNK] b", bert_to_bert())
     == "a=a [UNK]=[UNK] [UNK]=[UNK] b=b <7 <[UNK] >8"
-  expect described("[UNK]", "[UNK] [UNK]", both) == "[UNK]=[UNK]+[UNK]"
-  expect described("[UNK] [UNK]", "[UNK]", both) == "[UNK]+[UNK]=[UNK]"
+  expect described("[UNK]", "[UNK] [UNK]", bert_to_bert()) == "[UNK]=[UNK]+[UNK]"
+  expect described("[UNK] [UNK]", "[UNK]", bert_to_bert()) == "[UNK]+[UNK]=[UNK]"
 }
 
 test "those at the very start of both lists aren't paired across other tokens" {
-  both = Rules { source: Markup.word_piece(), target: Markup.word_piece() }
-  alignment = aligned("[UNK] 7 8 b", "[UNK] [UNK] b", both)
+  alignment = aligned("[UNK] 7 8 b", "[UNK] [UNK] b", bert_to_bert())
   expect alignment.groups == [Group { source: span(3, 4), target: span(2, 3) }]
   expect alignment.move_labels([1, 2, 3, 4]).labels == [:unmatched, :unmatched, :exact(4)]
 }
 
 test "nor are those at the very end" {
-  both = Rules { source: Markup.word_piece(), target: Markup.word_piece() }
-  alignment = aligned("a 7 8 [UNK]", "a [UNK] [UNK]", both)
+  alignment = aligned("a 7 8 [UNK]", "a [UNK] [UNK]", bert_to_bert())
   expect alignment.groups == [Group { source: span(0, 1), target: span(0, 1) }]
   expect alignment.move_labels([1, 2, 3, 4]).labels == [:exact(1), :unmatched, :unmatched]
 }
@@ -126,28 +123,26 @@ fn stands_for(unknowns: [Text], others: [Text]) -> Bool {
 }
 
 test "at an end, those that stand for nothing are paired only right beside matched text" {
-  both = Rules { source: Markup.word_piece(), target: Markup.word_piece() }
   (source, target) = (each(every_mix("7")), each(every_mix("8")))
   if stands_for(source, target) or stands_for(target, source) { return }
 
   // The word and the unknown tokens beside it in both lists are a group each, and there's no other.
   count = 1 + source.common_prefix(target).size
-  expect align(["a"] + source, ["a"] + target, both).groups
+  expect align(["a"] + source, ["a"] + target, bert_to_bert()).groups
     == List.filled_by(count, at => Group { source: span(at, at + 1), target: span(at, at + 1) })
 
   (i, j) = (source.size + 1 - count, target.size + 1 - count)
-  expect align(source.reversed() + ["a"], target.reversed() + ["a"], both).groups
+  expect align(source.reversed() + ["a"], target.reversed() + ["a"], bert_to_bert()).groups
     == List.filled_by(count, at => Group {
       source: span(i + at, i + at + 1),
       target: span(j + at, j + at + 1),
     })
 
-  expect align(source, target, both).groups == []
+  expect align(source, target, bert_to_bert()).groups == []
 }
 
 test "what moves through an unknown token is never exact" {
-  both = Rules { source: Markup.word_piece(), target: Markup.word_piece() }
-  alignment = aligned(each("I ♥ it", "i [UNK] it"), "i [UNK] it", both)
+  alignment = aligned(each("I ♥ it", "i [UNK] it"), "i [UNK] it", bert_to_bert())
   expect alignment.move_span(span(1, 2), :refuse) == :altered(span(1, 2))
   expect alignment.move_labels([1, 2, 3]).labels == [:exact(1), :altered(2), :exact(3)]
   expect not alignment.is_same_text()
@@ -168,8 +163,7 @@ table Odd | token: Str {
 
 test "any jumble of bytes and unknown tokens can be aligned" (first: List<Odd>, second: List<Odd>) {
   (source, target) = (first.map(odd => copy odd.token), second.map(odd => copy odd.token))
-  alignment =
-    align(source, target, Rules { source: Markup.byte_level(), target: Markup.byte_level() })
+  alignment = align(source, target, both_sides(Markup.byte_level()))
   for token, moved in alignment.move_labels(first).labels {
     if moved is :exact(label) { expect label != :unknown and second[token] != :unknown }
   }

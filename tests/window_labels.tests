@@ -3,7 +3,7 @@ import tokalign {
   BadWindow, Disagreement, MovedLabel, Pieces, Vote, Window, WrongCount, WrongWindowCount, align,
   align_windows,
 }
-import ./helpers { bert, span, tokens }
+import ./helpers { bert, carries, span, tokens }
 import ./window_helpers { aligned_bytes, aligned_trip, all_passage, drawn_windows, trip }
 
 fn exact(labels: [Int]) -> List<MovedLabel<Int>> { labels.map(label => MovedLabel.exact(label)) }
@@ -168,8 +168,7 @@ test "a passage's label arrives or is reported, and no other token's is read" (s
       var labels = drawn.origins.map(others => List.filled(others.size, 0))
       labels[window][at] = 1
       back = alignment.labels_from_windows(labels)
-      has_arrived =
-        back.moved.labels.any(got => got.label() == 1 or (got is :conflict(all) and all.has(1)))
+      has_arrived = back.moved.labels.any(got => carries(got, 1))
       is_reported = back.disagreements.any(found => found.votes.has(vote(window, at, 1)))
       is_lost = origin is some(token) and back.moved.lost.has(token)
       expect (has_arrived or is_reported or is_lost) == (origin is not none)
