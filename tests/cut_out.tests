@@ -1,7 +1,7 @@
 // Lists that lack whole tokens, where the tokens are much alike.
 
 import random { Rng }
-import ./helpers { either_way, numbers, outcome, span, tokens }
+import ./helpers { either_way, exactly, moved_positions, outcome, span, tokens }
 import ./lists { positions }
 
 test "a file name that's cut out isn't grouped with the next" {
@@ -42,8 +42,7 @@ test "if lines are cut out in one place, they're lost and the rest are exact, ev
     labels.grow_to(target.size, at)
   }
 
-  lost = positions(0, lines.size).filter(at => not kept.has(at))
-  expect outcome(either_way(lines, target)) == "{numbers(labels)} / {numbers(lost)}"
+  expect outcome(either_way(lines, target)) == exactly(labels, lines.size)
 }
 
 test "if they're cut out in several places, no line has another's label as exact" (seed: u64) {
@@ -52,7 +51,7 @@ test "if they're cut out in several places, no line has another's label as exact
   lines = log_lines(edit rng, kept.size)
   for _ in 0..3 { cut_out(edit rng, edit kept) }
 
-  moved = either_way(lines, kept.map(at => copy lines[at])).move_labels(positions(0, lines.size))
+  moved = moved_positions(either_way(lines, kept.map(at => copy lines[at])))
   for at, line in kept {
     // Alone between two cuts, a line can look like the start of one neighbor and the end of
     // another.

@@ -2,7 +2,7 @@
 
 import random { Rng }
 import tokalign { Span }
-import ./helpers { either_way, outcome, span, tokens }
+import ./helpers { either_way, moved_positions, outcome, span, tokens }
 import ./lists { positions }
 
 fn labelled(source: Str, target: Str) -> Text {
@@ -129,7 +129,7 @@ test "each known character of a list that's cut short gets its own word's label"
   }
 
   start = each(0, chars.size - size)
-  moved = either_way(words, chars[start..][..size]).move_labels(positions(0, words.size))
+  moved = moved_positions(either_way(words, chars[start..][..size]))
   for at, got in moved.labels {
     expect chars[start + at] == "[UNK]" or got.label() == owners[start + at]
   }

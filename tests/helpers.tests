@@ -1,4 +1,4 @@
-import tokalign { Alignment, Markup, MovedLabel, Rules, Span, align }
+import tokalign { Alignment, Markup, MovedLabel, MovedLabels, Rules, Span, align }
 import ./lists { positions }
 
 pub fn tokens(words: Str) -> List<Text> { words.words().map(word => copy word) }
@@ -73,10 +73,15 @@ pub fn either_way(source: [Text], target: [Text]) -> Alignment {
   align(target, source, Rules { source: Markup.word_piece() }).flipped()
 }
 
+// Each source token's label is its position.
+pub fn moved_positions(alignment: Alignment) -> MovedLabels<Int> {
+  alignment.move_labels(positions(0, alignment.source_size()))
+}
+
 // What the target gets if each label is a position, and then what's lost. In "0 ~1 2+3 - / 4",
 // those are an exact label, an altered one, a conflict and an unmatched token.
 pub fn outcome(alignment: Alignment) -> Text {
-  moved = alignment.move_labels(positions(0, alignment.source_size()))
+  moved = moved_positions(alignment)
   var parts = moved.labels.map(got => match got {
     :exact(label) => "{label}"
     :altered(label) => "~{label}"
@@ -87,6 +92,11 @@ pub fn outcome(alignment: Alignment) -> Text {
   if not moved.lost.is_empty() { parts.push("/") }
   for token in moved.lost { parts.push("{token}") }
   parts.join(" ")
+}
+
+// The outcome in which the target gets these positions as exact labels, and the others are lost.
+pub fn exactly(kept: [Int], source_size: Size) -> Text {
+  "{numbers(kept)} / {numbers(positions(0, source_size).filter(at => not kept.has(at)))}"
 }
 
 pub fn numbers(list: [Int]) -> Text { list.map(number => "{number}").join(" ") }

@@ -2,7 +2,7 @@
 
 import random { Rng }
 import tokalign { Span, align }
-import ./helpers { either_way, numbers, outcome, span, tokens }
+import ./helpers { either_way, exactly, moved_positions, numbers, outcome, span, tokens }
 import ./lists { positions }
 
 const log_lines: List<Text> = [
@@ -38,13 +38,6 @@ fn repetitive(edit rng: Rng) -> List<Text> {
   }
 }
 
-// The short list's tokens, each as the long list's token that it alone is grouped with.
-fn places_in(long: [Text], short: [Text], is_long_first: Bool) -> List<Int> {
-  alignment = if is_long_first { align(long, short) } else { align(short, long).flipped() }
-  labels = alignment.move_labels(positions(0, long.size)).labels
-  labels.map(moved => if moved is :exact(token) { token } else { -1 })
-}
-
 test "any excerpt is found in one piece, at the first place where it is" (seed: u64) {
   set_time_limit(120s)
   var rng = random.new(seed)
@@ -52,7 +45,8 @@ test "any excerpt is found in one piece, at the first place where it is" (seed: 
   excerpt = text[rng.below(text.size - 400)..][..=rng.below(400)]
   var first = 0
   while not text[first..].starts_with(excerpt) { first += 1 }
-  expect places_in(text, excerpt, each(true, false)) == positions(first, first + excerpt.size)
+  expect outcome(either_way(text, excerpt))
+    == exactly(positions(first, first + excerpt.size), text.size)
 }
 
 test "if any one passage is cut out, all that's left is matched" (seed: u64) {
@@ -61,14 +55,14 @@ test "if any one passage is cut out, all that's left is matched" (seed: u64) {
   text = repetitive(edit rng)
   start = rng.below(text.size - 400)
   rest = text[..start] + text[start + rng.below(400)..]
-  expect not places_in(text, rest, each(true, false)).has(-1)
+  expect moved_positions(either_way(text, rest)).misfits() == []
 }
 
 test "a log that lacks two passages doesn't slip between them" {
   var rng = random.new(2)
   source = log(edit rng, 400)
   rest = source[..500] + source[800..2000] + source[2300..]
-  expect not places_in(source, rest, true).has(-1)
+  expect moved_positions(either_way(source, rest)).misfits() == []
 }
 
 test "the same slip in two places of a repeated line doesn't pull them together" {
@@ -90,11 +84,11 @@ test "between any cuts in a log or a table, each token keeps its own place" (see
     next += 400
   }
 
-  places = places_in(text, kept.map(at => copy text[at]), each(true, false))
-  expect not places.has(-1)
+  moved = moved_positions(either_way(text, kept.map(at => copy text[at])))
+  expect moved.misfits() == []
 
   // Beside a cut, the tokens may be the same as those at its other end.
-  for middle in middles { expect places[middle] == kept[middle] }
+  for middle in middles { expect moved.labels[middle] == :exact(kept[middle]) }
 }
 
 // It's some way from the ends and from the other's place, unless it's at that very place. Between
@@ -109,13 +103,13 @@ test "a stray token in each copy of a text unmatches no other" (seed: u64) {
   var rng = random.new(seed)
   text = repetitive(edit rng)
   (source, target) = (with_stray(edit rng, text), with_stray(edit rng, text))
-  for token, place in places_in(source, target, true) { expect place != -1 or target[token] == "7" }
+  for token in moved_positions(align(source, target)).misfits() { expect target[token] == "7" }
 }
 
 test "an excerpt of a log doesn't start inside an earlier line's word" {
   line = "connected client alpha on port eighty after the usual handshake . "
   expect outcome(either_way(tokens("dis{line.repeat(6)}"), tokens(line.repeat(5))))
-    == "{numbers(positions(11, 66))} / {numbers(positions(0, 11))}"
+    == exactly(positions(11, 66), 66)
 }
 
 // Every line has the same letters as the excerpt's, but a few have more at one end.
@@ -140,15 +134,17 @@ test "an excerpt of any length goes to the first place where it cuts no token" (
   excerpt = tokens(lines)
   var first = 0
   while not text[first..].starts_with(excerpt) { first += 1 }
-  expect places_in(text, excerpt, each(true, false)) == positions(first, first + excerpt.size)
+  expect outcome(either_way(text, excerpt))
+    == exactly(positions(first, first + excerpt.size), text.size)
 }
 
 test "an excerpt that has to end inside a word needn't start inside one too" {
   line = "connected client alpha on port eighty after the usual handshake . "
   count = each(1, 5, 50)
   excerpt = tokens("{line.repeat(count)} connected cli")
-  expect places_in(tokens("dis{line.repeat(count + 2)}"), excerpt, each(true, false))
-    == positions(11, 11 + excerpt.size - 1) + [-1]
+  alignment = either_way(tokens("dis{line.repeat(count + 2)}"), excerpt)
+  last = 11 + excerpt.size - 1
+  expect outcome(alignment).starts_with("{numbers(positions(11, last))} ~{last} /")
 }
 
 test "a long excerpt that cuts a token at both ends still goes to its first place" {
