@@ -16,7 +16,7 @@ test "a file name that's cut out isn't grouped with the next" {
 }
 
 // Each is a token, and they only differ in a number, which may be far from both ends.
-fn log_lines(edit rng: Rng, count: Size) -> List<Text> {
+fn numbered_lines(edit rng: Rng, count: Size) -> List<Text> {
   line = "INFO org.apache.hadoop.hdfs.server.datanode.DataNode: Receiving block ".repeat(4)
   (start, end) = (line[..rng.below(line.size)], line[..rng.below(2) * rng.below(line.size)])
   var ids = positions(1000, 2000)
@@ -34,7 +34,7 @@ test "if lines are cut out in one place, they're lost and the rest are exact, ev
 ) {
   set_time_limit(120s)
   var rng = random.new(seed), kept = positions(0, 30), target = List<Text>(), labels = List<Int>()
-  lines = log_lines(edit rng, kept.size)
+  lines = numbered_lines(edit rng, kept.size)
   cut_out(edit rng, edit kept)
   is_in_pieces = each(false, true)
   for at in kept {
@@ -48,7 +48,7 @@ test "if lines are cut out in one place, they're lost and the rest are exact, ev
 test "if they're cut out in several places, no line has another's label as exact" (seed: u64) {
   set_time_limit(120s)
   var rng = random.new(seed), kept = positions(0, 30)
-  lines = log_lines(edit rng, kept.size)
+  lines = numbered_lines(edit rng, kept.size)
   for _ in 0..3 { cut_out(edit rng, edit kept) }
 
   moved = moved_positions(either_way(lines, kept.map(at => copy lines[at])))

@@ -50,7 +50,7 @@ fn Hides.pieces(self, word: Str) -> List<Text> {
   pieces
 }
 
-fn two_cuts(seed: u64, first: Hides, second: Hides) -> (Cut, Cut, Alignment) {
+fn aligned_hiding(seed: u64, first: Hides, second: Hides) -> (Cut, Cut, Alignment) {
   var rng = random.new(seed)
   words = words_with_strangers(edit rng, rng.below(6))
   (source, target) = (first.cut(words), second.cut(words))
@@ -60,7 +60,7 @@ fn two_cuts(seed: u64, first: Hides, second: Hides) -> (Cut, Cut, Alignment) {
 test "a word's label and span go to its own tokens, and to no other word's unannounced" (
   seed: u64,
 ) {
-  (source, target, alignment) = two_cuts(seed, each(Hides.all), each(Hides.all))
+  (source, target, alignment) = aligned_hiding(seed, each(Hides.all), each(Hides.all))
   for token, moved in alignment.move_labels(source.words).labels {
     if moved.label() is some(label) { expect label == target.words[token] }
     if moved is :conflict(labels) { expect labels.has(target.words[token]) }
@@ -74,6 +74,6 @@ test "a word's label and span go to its own tokens, and to no other word's unann
 }
 
 test "no token is left unmatched, whatever a tokenizer hides" (seed: u64) {
-  (_, _, alignment) = two_cuts(seed, each(Hides.all), each(Hides.all))
+  (_, _, alignment) = aligned_hiding(seed, each(Hides.all), each(Hides.all))
   expect alignment.unmatched_source == [] and alignment.unmatched_target == []
 }

@@ -5,7 +5,7 @@ import tokalign { Span, align }
 import ./helpers { either_way, exactly, moved_positions, numbers, outcome, span, tokens }
 import ./lists { positions }
 
-const log_lines: List<Text> = [
+const kinds_of_line: List<Text> = [
   "INFO request served from the cache in time .",
   "WARN request served from the origin too slowly .",
   "INFO user logged in with a password .",
@@ -13,7 +13,9 @@ const log_lines: List<Text> = [
 ]
 
 fn log(edit rng: Rng, line_count: Size) -> List<Text> {
-  List.filled_by(line_count, _ => rng.below(log_lines.size)).flat_map(at => tokens(log_lines[at]))
+  List
+    .filled_by(line_count, _ => rng.below(kinds_of_line.size))
+    .flat_map(at => tokens(kinds_of_line[at]))
 }
 
 fn all_of(list: [Text]) -> Span { span(0, list.size) }
@@ -66,7 +68,7 @@ test "a log that lacks two passages doesn't slip between them" {
 }
 
 test "the same slip in two places of a repeated line doesn't pull them together" {
-  lines = tokens(log_lines[0]).repeat(100)
+  lines = tokens(kinds_of_line[0]).repeat(100)
   at = each(99, 720)
   (source, target) = (lines[..90] + ["7"] + lines[90..], lines[..at] + ["7"] + lines[at..])
   alignment = align(source, target)

@@ -9,14 +9,17 @@ import ./window_helpers { aligned_bytes, aligned_trip, all_passage, drawn_window
 fn exact(labels: [Int]) -> List<MovedLabel<Int>> { labels.map(label => MovedLabel.exact(label)) }
 
 // The labels of one of the trip's windows, given those of its passage.
-fn behind_question(passage: [Int]) -> List<MovedLabel<Int>> {
+fn trip_window_labels(passage: [Int]) -> List<MovedLabel<Int>> {
   List<MovedLabel<Int>>.filled(4, :unmatched) + exact(passage) + [:unmatched]
 }
 
 test "the passages get labels, and the question gets none" {
   moved = aligned_trip().labels_to_windows([1, 2, 3, 4, 5, 6, 7])
-  expect moved.windows
-    == [behind_question([1, 1, 2, 3]), behind_question([3, 4, 5, 6]), behind_question([5, 6, 6, 7])]
+  expect moved.windows == [
+    trip_window_labels([1, 1, 2, 3]),
+    trip_window_labels([3, 4, 5, 6]),
+    trip_window_labels([5, 6, 6, 7]),
+  ]
   expect moved.lost == []
 }
 

@@ -7,7 +7,7 @@ import ./helpers { bert, span, tokens }
 import ./window_helpers { aligned_trip, all_passage, drawn_windows, trip }
 
 // The tags of the trip's windows, given those of their passages.
-fn behind_question(passages: [Text]) -> List<List<Text>> {
+fn trip_tags(passages: [Text]) -> List<List<Text>> {
   passages.map(passage => tokens("O O O O {passage} O"))
 }
 
@@ -16,13 +16,13 @@ const people_and_places = tokens("B-PER O B-LOC I-LOC O B-LOC O")
 test "a clipped entity is tagged as far as the passage has it" {
   moved = aligned_trip().tags_to_windows(people_and_places, each(OnCut.widen, :narrow))
   expect moved.windows.map(window => window.tags)
-    == behind_question(["B-PER I-PER O B-LOC", "B-LOC I-LOC O B-LOC", "O B-LOC I-LOC O"])
+    == trip_tags(["B-PER I-PER O B-LOC", "B-LOC I-LOC O B-LOC", "O B-LOC I-LOC O"])
 }
 
 test "a clipped entity is left out if that was chosen" {
   moved = aligned_trip().tags_to_windows(people_and_places, :refuse)
   expect moved.windows.map(window => window.tags)
-    == behind_question(["B-PER I-PER O O", "B-LOC I-LOC O O", "O B-LOC I-LOC O"])
+    == trip_tags(["B-PER I-PER O O", "B-LOC I-LOC O O", "O B-LOC I-LOC O"])
 }
 
 test "each window lists the entities that it clips, whatever was chosen" {
@@ -35,7 +35,7 @@ test "each window lists the entities that it clips, whatever was chosen" {
 test "an entity that's whole in no window is listed, and each part begins with B-" {
   moved = aligned_trip().tags_to_windows(tokens("O B-X I-X I-X O O O"), :widen)
   expect moved.windows.map(window => window.tags)
-    == behind_question(["O O B-X I-X", "B-X I-X O O", "O O O O"])
+    == trip_tags(["O O B-X I-X", "B-X I-X O O", "O O O O"])
   expect moved.windows[0].clipped == [Entity { kind: "X", from: span(1, 4), to: span(6, 8) }]
   expect moved.windows[1].clipped == [Entity { kind: "X", from: span(1, 4), to: span(4, 6) }]
   expect moved.windows[2].clipped == [] and moved.misfits == []
@@ -162,7 +162,7 @@ test "an entity that one window refuses can come back short, though another has 
 }
 
 test "a bad tag fails even if it would be overruled, but isn't read outside a passage" {
-  var tags = behind_question(["O O O O", "O O O O", "O O O O"])
+  var tags = trip_tags(["O O O O", "O O O O", "O O O O"])
   tags[1][1] = "?"
   tags[1][8] = "?"
   expect aligned_trip().tags_from_windows(tags, :widen).moved.tags == tokens("O O O O O O O")
@@ -175,7 +175,7 @@ test "a bad tag fails even if it would be overruled, but isn't read outside a pa
 }
 
 test "going back, there has to be a tag for every token of every window" {
-  tags = behind_question(["? O O O", "O O O O", "O O O"])
+  tags = trip_tags(["? O O O", "O O O O", "O O O"])
   expect aligned_trip().tags_from_windows(tags, :widen) fails BadWindow {
     window: 2,
     fault: :wrong_count(WrongCount { labels: 8, tokens: 9 }),
