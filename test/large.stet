@@ -64,25 +64,30 @@ fn check_known_are_matched(name: Str, source: [Text], target: [Text]) {
   if unmatched.any(token => target[token] != "[MASK]") { fail Mismatch { name } }
 }
 
-// These take the paths that match a section again, or move a list's ends or an anchor's.
+// These take the path that matches a section again.
 fn check_damaged(words: [Text]) {
   masked = damaged(words, 30, ["[MASK]"])
   check_known_are_matched("3 words in 10 masked", words, masked)
   check_known_are_matched("3 words in 10 left out", words, damaged(words, 30, []))
   check_known_are_matched("one token against masks", [words.join(" ")], masked[..word_count / 2])
   _ = timed("one word in 50 replaced", words, damaged(words, 2, ["12345"]))
+}
 
-  // Every known token fits everywhere.
+// Every known token fits everywhere, so the list's ends have any number of places.
+fn check_masks_in_one_repeated_word() {
   same = List<Text>.filled(word_count, "a")
-  check_known_are_matched("one word and masks", same, damaged(same[..word_count / 2], 30, [
-    "[MASK]",
-  ]))
-  check_known_are_matched(
-    "an excerpt that always cuts a token",
-    List<Text>.filled(word_count, "aa"),
-    same[1..],
-  )
+  masked = damaged(same[..word_count / 2], 30, ["[MASK]"])
+  check_known_are_matched("one word and masks", same, masked)
+}
 
+// The excerpt has an odd number of letters, so none of its many places is whole tokens.
+fn check_excerpt_that_always_cuts() {
+  (text, excerpt) = (List<Text>.filled(word_count, "aa"), List<Text>.filled(word_count - 1, "a"))
+  check_known_are_matched("an excerpt that always cuts a token", text, excerpt)
+}
+
+// An anchor runs on through nearly all of the missing line, and has to be moved back.
+fn check_long_line_cut_out() {
   lines = List.filled_by(5, at => "{"x".repeat(word_count)}{at}")
   if timed("a long line cut out", lines, lines[..2] + lines[3..]).unmatched_source != [2] {
     fail Mismatch { name: "a long line cut out" }
@@ -151,6 +156,9 @@ fn main() {
   check("a log", log, pieces(respelled(log, 500)), 0, word_count)
 
   check_damaged(words)
+  check_masks_in_one_repeated_word()
+  check_excerpt_that_always_cuts()
+  check_long_line_cut_out()
   _ = timed("unrelated texts", words, book(2))
   check("nothing in common", words, List<Text>.filled(word_count, "12345"), 0, 0)
 
