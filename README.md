@@ -1,71 +1,71 @@
 # tokalign
 
-A Stet package that lines up two ways of cutting the same text into tokens, and moves labels and
-spans between them, even if the spelling differs. Add it with `stet add DIR you/tokalign`, where DIR
-is this folder.
+tokalign is a Stet package that moves labels from one way of cutting a text into tokens to another.
+
+People label words, such as `Washington`, but a model reads pieces, such as `wash ##ing ##ton`, which
+may be lowercased, marked or spelled differently. You give tokalign both lists, and it works out which
+tokens stand for the same text. It can then move labels, spans and BIO tags in either direction, and it
+tells you which of them didn't fit cleanly. It doesn't need the tokenizer or the original text.
+
+If both lists spell the same text, the main rules for where things go are [proved](#whats-proved). If
+they don't, the match is a guess that's [only tested](#whats-only-tested), and it has some
+[limits](#limits).
+
+## Moving words' labels to a model's pieces
+In your project, run `stet add DIR you/tokalign`, where DIR is this folder. Then save this program as
+src/main.stet, and run it with `stet run src/main.stet`.
 
 ```stet
-import you/tokalign { Markup, Rules, Span, align }
+import you/tokalign { Markup, Rules, align }
 
-test "words line up with a model's pieces" {
-  words: List<Text> = ["Anna", "doesn't", "like", "colours"]
-  pieces: List<Text> = ["[CLS]", "an", "##na", "doesn", "##'", "##t", "like", "colors"]
+fn main() {
+  words: List<Text> = ["Anna", "likes", "Washington"]
+  labels: List<Text> = ["person", "other", "place"]
+  pieces: List<Text> = ["[CLS]", "an", "##na", "likes", "wash", "##ing", "##ton", "[SEP]"]
+
   alignment = align(words, pieces, Rules { target: Markup.word_piece() })
-  expect alignment.groups[1].target == Span { start: 3, end: 6 }  // doesn ##' ##t
-  expect alignment.unmatched_target == [0]  // [CLS]
-
-  // A span counts tokens from 0, and leaves out its end.
-  expect alignment.move_span(Span { start: 0, end: 1 }, :refuse) == :exact(Span { start: 1, end: 3 })
-
-  // Going back, "doesn" ends inside the word "doesn't".
-  back = alignment.flipped()
-  expect back.move_span(Span { start: 3, end: 4 }, :widen) == :widened(Span { start: 1, end: 2 })
-
-  moved = alignment.move_labels([10, 20, 30, 40])
-  expect moved.labels[2] == :exact(10) and moved.labels[7] == :altered(40)
-  expect moved.misfits() == [0, 7] and moved.lost == []
-
-  entities = alignment.move_tags(["B-PER", "O", "O", "O"], :widen)
-  expect entities.tags[..4].join(" ") == "O B-PER I-PER O" and entities.misfits == []
-}
-
-test "for offsets in characters, make each character a token" {
-  chars = "to New York's".char_list().map(char => "{char}")
-  alignment = align(chars, ["to", "new", "york's"])
-  expect alignment.move_span(Span { start: 3, end: 11 }, :narrow) == :narrowed(Span { start: 1, end: 2 })
+  moved = alignment.move_labels(labels)
+  for at, piece in pieces {
+    label = moved.labels[at].label() else "no label"
+    Console.print("{piece}: {label}")
+  }
 }
 ```
 
-demo/main.stet is a whole program. Build it with `stet build demo/main.stet -o tmp/demo`.
+It prints this:
 
-## Calls
-`align(source, target, rules)` returns an Alignment, and never fails. It has:
+```text
+[CLS]: no label
+an: person
+##na: person
+likes: other
+wash: place
+##ing: place
+##ton: place
+[SEP]: no label
+```
 
-| | |
+The list that has the labels is the *source*, and the other is the *target*. The [rules](#rules) here
+say that the target comes from BERT's tokenizer, so `##` and `[CLS]` aren't a part of the text.
+
+A label is anything that can be copied and compared. Each target token gets the labels of the source
+tokens that it shares text with, as one of these results:
+
+| Result | Meaning |
 |-|-|
-| `groups` | The smallest runs of source and target tokens that correspond, in order. |
-| `unmatched_source`, `unmatched_target` | The tokens that are in no group. |
-| `is_same_text()` | Whether the lists differ only in what the rules ignore. |
-| `flipped()` | The same alignment, from the target to the source. |
-| `move_span(span, on_cut)` | Moves a span. If an edge falls inside a target token, `:widen` takes that token in, `:narrow` leaves it out, and `:refuse` gives up. |
-| `move_labels(labels, pieces)` | Gives each target token the label of the source tokens that it overlaps. `pieces` is `:all_pieces` unless you say `:first_pieces`. A label is anything that can be copied and compared. |
-| `move_tags(tags, on_cut)` | Moves BIO tags as whole entities, and lists those that didn't move exactly. |
+| `:exact(label)` | The label fits cleanly. |
+| `:altered(label)` | The label moved, but the text is spelled differently, or is partly missing or unknown. |
+| `:conflict(labels)` | The token overlaps different labels, which are all given for you to choose from. |
+| `:unmatched` | The source has nothing for the token. |
+| `:continued` | The token is a later piece of a word, and you asked to label only first pieces. |
 
-The last three fail if the span is outside the source, the number of labels is wrong, or a tag isn't
-`O`, `B-KIND` or `I-KIND`. Otherwise they say how each thing fits:
+`label()` returns the label of an exact or altered token, and none for any other. Check two things
+before you rely on it. `moved.misfits()` lists the target tokens that are neither exact nor continued,
+and `moved.lost` lists the source tokens whose labels went nowhere.
 
-| Result | For | Meaning |
-|-|-|-|
-| `:exact` | both | It fits cleanly. Every other result is inexact, apart from `:continued`. |
-| `:altered` | both | It moved, but the text is spelled differently, or is partly missing or unknown. |
-| `:widened`, `:narrowed`, `:refused` | spans | An edge fell inside a token. |
-| `:vanished` | spans | Narrowing left nothing. |
-| `:conflict` | labels | The token overlaps several labels, which are all given for you to choose from. |
-| `:unmatched` | both | The other list has nothing for it. |
-| `:continued` | labels | It's a later piece, and you asked for `:first_pieces`. It has no label, and isn't a misfit. |
-
-## First pieces
-To train a tagger, label only the first piece of each word, and have the loss skip the rest.
+### Labelling only first pieces
+To train a tagger, label only the first piece of each word, and have the loss skip the rest. Pass
+`:first_pieces` for that, in place of the default `:all_pieces`.
 
 ```stet
 import you/tokalign { Markup, Rules, align }
@@ -85,11 +85,57 @@ test "a sentence's labels become training labels" {
 ```
 
 A target token is a *later piece* if it shares text with a source token that an earlier target token
-also shares text with. It's `:continued`, and every other token gets what it gets with `:all_pieces`.
-A conflict has no `label()` either, so it also becomes -100 here, but it's among the `misfits()`.
+also shares text with. It's always `:continued`, and every other token gets what it gets with
+`:all_pieces`. A conflict has no `label()` either, so it also becomes -100 here, but it's among the
+`misfits()`. An altered token does have one, so this example would train on it.
 
-Check `lost` too. Beside the unmatched words, it lists any word that has only later pieces. From
-`ab cd` to `a bc d`, both `bc` and `d` are continued, so the label of `cd` is lost.
+Beside the unmatched words, `lost` now lists any word that has only later pieces. From `ab cd` to
+`a bc d`, both `bc` and `d` are continued, so the label of `cd` is lost.
+
+## Moving spans and tags
+A span counts tokens from 0, and leaves out its end. For offsets in characters, make each character a
+token, as in `text.char_list().map(char => "{char}")`.
+
+If a span's edge falls inside a target token, you choose what happens. `:widen` takes that token in,
+`:narrow` leaves it out, and `:refuse` gives up. BIO tags move as whole entities, each as its span does.
+
+```stet
+import you/tokalign { Span, align }
+
+test "New York ends inside the token york's" {
+  alignment = align(["to", "New", "York", "'s"], ["to", "new", "york's"])
+  new_york = Span { start: 1, end: 3 }
+  expect alignment.move_span(new_york, :narrow) == :narrowed(Span { start: 1, end: 2 })
+
+  moved = alignment.move_tags(["O", "B-LOC", "I-LOC", "O"], :widen)
+  expect moved.tags == ["O", "B-LOC", "I-LOC"] and moved.misfits[0].from == new_york
+}
+```
+
+A span gets one of these results, and all but the first are inexact:
+
+| Result | Meaning |
+|-|-|
+| `:exact(span)` | The span fits cleanly. |
+| `:altered(span)` | The span moved, but the text is spelled differently, or is partly missing or unknown. |
+| `:widened(span)`, `:narrowed(span)`, `:refused` | An edge fell inside a token. |
+| `:vanished` | Narrowing left nothing. |
+| `:unmatched` | The target has nothing for the span. |
+
+## What an alignment has
+`align(source, target, rules)` returns an Alignment, and never fails.
+
+| Field or method | |
+|-|-|
+| `groups` | These are the smallest runs of source and target tokens that correspond, in order. |
+| `unmatched_source`, `unmatched_target` | These are the tokens that are in no group. |
+| `is_same_text()` | It says whether the lists differ only in what the rules ignore. |
+| `flipped()` | It returns the same alignment from the target to the source, for moving a model's answers back. |
+| `move_labels(labels, pieces)` | It moves labels, and fails unless there's one for each source token. |
+| `move_span(span, on_cut)` | It moves a span, and fails if that isn't a span of the source. |
+| `move_tags(tags, on_cut)` | It moves BIO tags, and lists the entities that didn't move exactly as `misfits`. It fails unless each source token has a tag that's `O`, `B-KIND` or `I-KIND`. |
+
+demo/main.stet is a longer example, which you can run with `stet run demo/main.stet`.
 
 ## Windows
 A model reads a long document in overlapping windows, often each behind a question. Align the
@@ -142,41 +188,36 @@ test "a document's tags go to its windows, and come back" {
 
 A Window has all of its `tokens`, which its positions count from. Its `passage` is the span of them
 that comes from the document, and its `overlap` is how many tokens at the passage's start repeat the
-end of the passage before. The passages, with each overlap taken once, make the *joined list*, and
-everything moves by way of that. The document is the rules' `source`, and the windows their `target`.
+end of the passage just before. The passages, with each overlap taken once, make the *joined list*.
+The document is aligned once, with that list as the target, and everything moves by way of it.
 
 `align_windows(document, windows, rules)` fails with a BadWindow, which names the window, if a passage
 isn't a span of its window, or an overlap is negative, is longer than either passage, or isn't
-written identically in both. Otherwise it returns a WindowAlignment, which has:
+written identically in both. Otherwise it returns a WindowAlignment.
 
-| | |
+| Field or method | |
 |-|-|
-| `joined_tokens`, `joined` | The joined list, and the document's Alignment with it. |
-| `passages` | Where each passage is, `in_window` and `in_joined`. |
-| `span_to_window(window, span, on_cut)` | Moves a span to the joined list, and keeps that result if it has no span or the passage has all of it. Otherwise it's `:clipped` to the passage's part, or is `:outside`. |
-| `labels_to_windows(labels, pieces)` | Gives each passage's tokens what they get in the joined list. Other tokens are unmatched. With `:first_pieces`, a passage that starts in the middle of a word starts with a continued token, and a first piece in an overlap is labelled in each window that has it. |
-| `tags_to_windows(tags, on_cut)` | Gives each window the joined list's entities, and lists those that it `clipped`. These begin with `B-`, or are left out if you chose `:refuse`. It also lists the joined list's `misfits`, and its entities that are `never_whole` in a window. |
-| `span_from_window(window, span, on_cut)` | Moves a span as it would from the joined list. If it isn't all in the passage, it's `:outside`. |
-| `labels_from_windows(labels)`, `tags_from_windows(tags, on_cut)` | Take a list for each window, with one for each of its tokens, and only read those in the passages. They return how those `moved` from the joined list, and the `disagreements`. |
+| `joined_tokens`, `joined` | These are the joined list, and the document's Alignment with it. |
+| `passages` | They say where each passage is, `in_window` and `in_joined`. |
+| `span_to_window(window, span, on_cut)` | It moves a span to the joined list, and keeps that result if it has no span or the passage has all of it. Otherwise the span is `:clipped` to the passage's part, or is `:outside`. |
+| `labels_to_windows(labels, pieces)` | It gives each passage's tokens what they get in the joined list. Other tokens are unmatched. With `:first_pieces`, a passage that starts in the middle of a word starts with a continued token, and a first piece in an overlap is labelled in each window that has it. |
+| `tags_to_windows(tags, on_cut)` | It gives each window the joined list's entities, and lists those that the window `clipped`. These begin with `B-`, or are left out if you chose `:refuse`. It also lists the joined list's `misfits`, and its entities that are `never_whole` in a window. |
+| `span_from_window(window, span, on_cut)` | It moves a span as it would from the joined list. One that isn't all in the passage is `:outside`. |
+| `labels_from_windows(labels)`, `tags_from_windows(tags, on_cut)` | They take a list for each window, with a label or tag for each of its tokens, and only read those in the passages. They return how those `moved` from the joined list, and the `disagreements`. |
 
 Going back, a token that's in several windows takes its label from the one where it's farthest from
 the nearer end of the passage, or the earliest if they tie. If they don't all agree, a Disagreement
 has its position and label in each. A Disagreement's own `token`, `moved.lost` and the `from` of each
 of `moved.misfits` are positions in the joined list.
 
-Let the passages overlap if you move tags. Each part of a clipped entity begins with `B-`, so one
-that's cut where there's no overlap comes back as two.
-
 A bad span, count or tag for the document fails as it does without windows. One for a window fails
 with a BadWindow that holds the same error, even if the tag would be overruled, and so does naming a
 window that doesn't exist. The wrong number of lists fails with WrongWindowCount.
 
-Moving labels or tags takes time about in proportion to the document and the windows together, and to
-the conflicts that are returned, since each window gets its own copy of those. For 200,000 words in
-1,500 windows, aligning takes 0.15 s if the texts are the same, and labels or tags go there and back
-in about 0.1 s.
-
 ## Rules
+Rules say which differences between the lists don't count. The characters that remain are a list's
+*letters*.
+
 | Field | Default | What's ignored in both lists |
 |-|-|-|
 | `ignore_case` | true | Case, so that ß is ss |
@@ -197,55 +238,96 @@ nothing. `Markup.word_piece()` is for BERT, `sentence_piece()` for T5 and Llama 
 GPT-2 and RoBERTa, and `treebank()` for the Penn Treebank. To adjust one, write
 `Markup { ..Markup.word_piece(), suffixes: ["@@"] }`.
 
-The Treebank's markup is for a list whose partner has the original quotes and brackets. It always
-reads the Treebank's quote marks as quotes, so they don't match real backticks in the other list.
-
 | Field | Example | |
 |-|-|-|
-| `prefixes`, `suffixes` | `##`, `@@` | The longest that fits is removed, once |
-| `space_mark` | `▁` | Stands for a space |
-| `special_tokens` | `[CLS]` | Stand for no text |
-| `unknown_tokens` | `[UNK]` | Stand for whatever the other list has in their place |
-| `spellings` | `-LRB-` to `(` | Whole tokens that stand for other text |
-| `encoding` | `:byte_level`, `:byte_fallback` | Tokens are bytes, and may cut a character |
+| `prefixes`, `suffixes` | `##`, `@@` | The longest that fits is removed, once. |
+| `space_mark` | `▁` | It stands for a space. |
+| `special_tokens` | `[CLS]` | They stand for no text. |
+| `unknown_tokens` | `[UNK]`, `[MASK]` | They stand for whatever the other list has in their place. |
+| `spellings` | `-LRB-` to `(` | These whole tokens stand for other text. |
+| `encoding` | `:byte_level`, `:byte_fallback` | Tokens are bytes, and may cut a character. |
+
+The Treebank's markup is for a list whose partner has the original quotes and brackets. It always
+reads the Treebank's quote marks as `"` and `'`, so they don't match real backticks in the other list.
 
 ## How characters are matched
-Differences that the rules don't cover are bridged by matching as many characters as possible, in
-order, with a preference for unbroken runs and whole tokens. So "colour" finds "color", "won't" finds
-"will not", and an excerpt finds its place in a book. It's still a guess: "cat" is also grouped with
-a "hat" in its place, and a respelled word can take in a neighbor that the other list lacks. Those
-come out as inexact. Where the lists differ and a word is repeated, the wrong copy can be chosen, and
-that isn't reported.
+If the lists have the same letters, each letter is matched with the one in its place. If both lists cut
+the same character into bytes, labels and spans follow the bytes, and the character's tokens are still
+one group.
 
-In ordinary prose with some words masked or left out, a phrase that comes up twice doesn't leave the
-remaining words unmatched. A few can still be unmatched if both lists lack words in the same place,
-or if whole pages are near copies of each other.
+If the letters differ, tokalign matches as many as it can, in order, and prefers unbroken runs and whole
+tokens. So "colour" finds "color", "won't" finds "will not", and an excerpt finds its place in a book.
+It also follows these rules:
+- An exact excerpt goes to the first place where neither of its ends is inside a token, if there's one,
+  even in a text that repeats itself, such as a log.
+- A list with whole tokens cut out in one place is matched in full, and the gap splits none of its tokens.
+- In ordinary prose with some words masked or left out, a phrase that comes up twice doesn't leave the
+  remaining words unmatched.
+- A list may be cut short, at either end, near some unknown tokens. If the known text beyond them fits
+  in full in several places, a place is preferred if it gives them some text, from no more tokens than
+  there are of them. So `i [UNK] wash` ends in the `Washington` of `I ♥ Washington but need to wash`.
 
-In a text that repeats itself, such as a log, an exact excerpt is found at the first place where
-neither of its ends is inside a token, if there's one. A list with whole tokens cut out in one place
-is matched in full, and none of its tokens is split by the gap. With more differences than that, the
-wrong copy gets likelier the closer together they are, and the fewer kinds of line there are. The same
-goes for long lists that are both mostly unknown tokens.
+## Speed
+Time and memory grow about in proportion to the text. Aligning 200,000 words takes 0.1 s if the texts
+are the same, 0.5 s if one word in 50 is respelled, 0.6 s if three in ten are masked or left out, and
+4 s if they're unrelated, in about 250 MB.
 
-What an unknown token hides is a guess too. Where a list is cut short, at either end, and the known
-text beyond some unknown tokens fits in full in several places, a place is preferred if it gives them
-some text, from no more tokens than there are of them. So `i [UNK] wash` ends in the `Washington` of
-`I ♥ Washington but need to wash`. That's the rule's limit: if they hide more tokens than that, the
-text beyond them can still go to a later copy, or to one inside what they hide, and be called exact.
-Nothing shows whether a list was cut short, so the rule can also move an end of one that wasn't.
-To keep it quick, the search may stop 64 stretches of known text from an end, and in a long text
-that just repeats a few letters it only tries the earlier places.
+With windows, moving labels or tags takes time about in proportion to the document and the windows
+together, and to the conflicts that are returned, since each window gets its own copy of those. For
+200,000 words in 1,500 windows, aligning takes 0.15 s if the texts are the same, and labels or tags go
+there and back in about 0.1 s.
 
-If both lists cut the same character into bytes, labels and spans follow the bytes, and the
-character's tokens are still one group.
+## Limits
+### The rules can ignore more than you meant
+- Some marks that change the meaning count as accents. `x ≠ y` is the same text as `x = y`, as `バス` is
+  as `パス`, and `мой` as `мои`, unless you turn off `ignore_accents`.
+- `10²` is the same text as `102`, unless you turn off `ignore_typography`.
+- A token that's only `´` (U+00B4) is ignored, so its label is lost even between identical lists.
+  Turning off either of those two rules keeps it.
+- A piece that's only an ignored accent is left off the end of its entity, and no misfit is reported.
+  If `café` is cut into `▁cafe` and U+0301, the second piece is tagged `O`.
+- A long `ignored_chars` is slow, since every token is searched for each of its characters. With 1,000
+  emoji in it, 200,000 words take about 10 s.
 
-Time and memory grow about in proportion to the text. 200,000 words take 0.1 s if the texts are the
-same, 0.5 s if one word in 50 is respelled, 0.6 s if three in ten are masked or left out, and 4 s if
-they're unrelated, in about 250 MB.
+### Where the letters differ, the match is a guess
+- Different words that look alike are grouped, as "cat" is with a "hat" in its place, and a respelled
+  word can take in neighbors that the other list lacks. Those come out as inexact.
+- A Korean syllable counts as the two or three letters that it's made of, so unrelated words are grouped
+  more easily. `과학자` gets the label of `대학생`, as altered, and `강아지` that of `고양이`.
+- If a word is repeated, the wrong copy can be chosen, and that isn't reported. In a text such as a
+  log, that gets likelier the closer together the differences are, and the fewer kinds of line there
+  are. The same goes for long lists that are both mostly unknown tokens.
+- A few words that both lists have can be left unmatched if both also lack words in the same place, or
+  if whole pages are near copies of each other.
+
+### What an unknown token hides is a guess too
+- If unknown tokens hide more tokens than there are of them, the text beyond them can go to the wrong
+  copy, or to one inside what they hide, and be called exact.
+- Nothing shows whether a list was cut short, and you can't say that it's whole. So the rule for a list
+  that's cut short can also move an end of one that wasn't. From `He met J . Smith .` to
+  `he met [MASK] .`, the last `.` gets the first one's label, as exact. From `If you specify a name` to
+  `if [MASK] a name`, `if` is matched inside `specify`, and the labels of `If` and `you` are lost.
+- To stay quick, that rule may only look at the 64 runs of known text that are nearest to an end. In a
+  long text that just repeats a few letters, it only tries the earlier places.
+- An unknown token beside a respelled word can be left unmatched. From `the centre ♥ now` to
+  `the center [UNK] now`, the label of `♥` is lost.
+- An unknown token that hides only ignored text can take its neighbor's label. With
+  `ignore_punctuation`, from `Hi { 東京 } ok` to `▁Hi ▁ <unk> ▁ <unk> ▁ <unk> ▁ok`, all three get the
+  label of `東京`.
+- If each character is a token, nothing shows where the words are, so a word between unknown tokens can
+  land inside another. From the characters of `Then he left` to `[MASK] he [MASK]`, `he` is matched
+  inside `Then`.
+
+### Tags can change on their way to the windows and back
+- Each part of a clipped entity begins with `B-`, so one that's cut where there's no overlap comes back
+  as two. Let the passages overlap if you move tags.
+- With `:refuse`, a window tags its part of a clipped entity as `O`, and going back, that can overrule a
+  window that had all of it. From `at new york city` and `york city now`, `New York City` comes back as
+  `New York`. That shows in `disagreements`, but not in `misfits` or `never_whole`.
 
 ## What's proved
-The proofs start from each list's *letters*, which are the characters that remain once the rules
-have been applied. The proofs have three limits:
+Stet's prover checks the rules below for every input. The proofs start from each list's letters, which
+are the characters that remain once the rules have been applied, and they leave out three things:
 - Reading the letters from the tokens is only tested.
 - A span or a label is only proved to go to the right place if both lists have the same letters. One
   respelling, unknown token or missing passage is enough to make them differ. Then even an exact
@@ -264,7 +346,8 @@ These hold for any tokens and rules, at any length:
   as being in it.
 - A span that moves without cutting a token, or a label that moves without a conflict, is `:altered`
   exactly when one of its tokens in either list has a letter that's unmatched or unknown.
-- Each source tag but `O` is in some entity. An entity is in `misfits` exactly when its move is inexact.
+- Each source tag but `O` is in some entity, whose kind is that of its first tag. An entity is in
+  `misfits` exactly when its move is inexact.
 - An entity is left out of the tags only if it moved to no tokens, or an earlier one took its first
   token. An exact one is never left out. The rest are tagged in full, and every other tag is `O`.
 - A tag is refused exactly when it isn't `O`, `B-KIND` or `I-KIND`.
@@ -308,21 +391,24 @@ Where the lists' letters differ, the search for matches isn't proved. `align` ch
 are equal letters and are in order, and panics if they aren't. The proofs above rest on that check.
 
 ## What's only tested
-- Reading the letters, and so that two cuts of one text have the same ones, and that vowel signs are
-  among them. core/letters.tests tries every nonspacing mark.
-- That the matches are good ones where the texts differ, which is all that's said above of how they're
-  chosen. Short ones are compared with a search of every possibility. In tests/, repeats.tests and
-  cut_out.tests draw logs and tables, prose.tests masks and drops words of real prose, and
-  cut_short.tests cuts lists near unknown tokens. test/large.stet runs texts as long as a book. Where
-  the letters differ at all, matching nothing would meet every claim.
-- Which bytes of a cut character go together, and which tokens an ignored one shares text with.
-  tests/model.tests compares groups, labels and spans with where each byte went, for every pair of
-  tokenizers.
-- What an unknown token stands for. tests/hidden.tests compares that with the words that it hid.
-- Reading BIO tags: where an entity ends, and its kind.
-- That `span()` and `label()` return the very span or label that a result holds. The proofs about
-  tags and about a window's spans rely on `span()` for where a span went.
-- For windows, what an error says is wrong, which window it names for a bad count or tag, and that
-  entities and a token's votes are listed once each and in order. tests/window_*.tests cut drawn lists
-  into windows and compare every answer with a plain search, and test/large_windows.stet runs a book.
-- That `align`, `align_windows` and `flipped` never panic, and that every call ends.
+- Reading the letters from the tokens is only tested. That includes the rules that two cuts of one text
+  have the same letters, and that vowel signs are among them. core/letters.tests tries every nonspacing
+  mark.
+- All that's said above of how matches are chosen where the letters differ is only tested. There,
+  matching nothing would meet every claim. Short texts are compared with a search of every possibility.
+  In tests/, repeats.tests and cut_out.tests draw logs and tables, prose.tests masks and drops words of
+  real prose, and cut_short.tests cuts lists near unknown tokens. test/large.stet runs texts as long as
+  a book.
+- Only tests show which bytes of a cut character go together, and which tokens an ignored one shares
+  text with. tests/model.tests compares groups, labels and spans with where each byte went, for every
+  pair of tokenizers.
+- What an unknown token stands for is only tested. tests/hidden.tests compares that with the words that
+  it hid.
+- Where an entity ends in a list of BIO tags is only tested.
+- Only tests show that `span()` and `label()` return the very span or label that a result holds. The
+  proofs about tags and about a window's spans rely on `span()` for where a span went.
+- For windows, only tests show what an error says is wrong, which window it names for a bad count or
+  tag, and that entities and a token's votes are listed once each and in order. tests/window_*.tests cut
+  drawn lists into windows and compare every answer with a plain search, and test/large_windows.stet
+  runs a book.
+- Only tests show that `align`, `align_windows` and `flipped` never panic, and that every call ends.
