@@ -10,7 +10,7 @@ pub data MovedTags {
   misfits: List<Misfit>,
 }
 
-// An entity whose span in the source is `from`, and that's tagged at `to`.
+// An entity that moved `from` a span of the source `to` a span of the target, or of a window.
 pub data Entity { kind: Text, from: Span, to: Span }
 
 // The report on an entity that didn't move exactly.
